@@ -1,0 +1,80 @@
+// Turns addresses, which change from run to run, into offsets within modules, which don't.
+
+must not panic
+
+pub const name_size = 16
+
+// A name as the machine stores it, padded with zeros. Its fixed size makes a Frame a plain value
+// that can be copied, compared and hashed with no allocation.
+pub data ModuleName { padded: [u8; name_size] }
+
+const name_characters =
+  ascii_set_where(c => c is 'a'..='z' | 'A'..='Z' | '0'..='9' | '_' | '.' | '-')
+
+// Returns none unless the name is 1 to 16 letters, digits, underscores, dots and dashes.
+pub fn ModuleName.parse(name: [u8]) -> ModuleName? {
+  if name.is_empty() or name.size > name_size { return none }
+  if not name.all(c => name_characters.has(c)) { return none }
+  var padded = [u8(0); name_size]
+  padded[..name.size].copy_from(name)
+  ModuleName { padded }
+}
+
+pub ModuleName is Shown {
+  fn text(self) -> Text { @padded[..@padded.find_or_end(0)].utf8_lossy() }
+}
+
+// A place in the code, wherever its module was loaded.
+pub data Frame { module: ModuleName, offset: u32 }
+
+pub Frame is Shown {
+  fn text(self) -> Text { "{@module}+0x{Int(@offset).hex(1)}" }
+}
+
+pub data Module { name: ModuleName, base: u32, size: u32 }
+
+pub fn Module.end(self) -> Int { Int(@base) + Int(@size) }
+
+// The modules of one process, in order of address.
+pub type ModuleTable { pub readonly modules: List<Module> }
+  claim are_apart(@modules)
+
+spec fn are_apart(modules: [Module]) -> Bool {
+  every i in 0..modules.size {
+    every j in i + 1..modules.size { modules[i].end() <= modules[j].base }
+  }
+}
+
+// Returns none if the modules overlap or are out of order.
+pub fn ModuleTable.of(take modules: List<Module>) -> ModuleTable? {
+  claim (result is not none) == are_apart(old modules)
+  claim if result is some(loaded) { loaded.modules == old modules }
+
+  for i, module in modules {
+    invariant are_apart(modules[..i])
+
+    if i > 0 and modules[i - 1].end() > module.base { return none }
+  }
+
+  ModuleTable { modules }
+}
+
+// Returns none for an address that is in no module.
+pub fn ModuleTable.locate(self, address: u32) -> Frame? {
+  // The answer is the module's name and the distance from its start, so the base plays no part.
+  claim every module in @modules {
+    if module.base <= address < module.end() {
+      result is some(frame)
+        and frame.module == module.name
+        and frame.offset == address - module.base
+    }
+  }
+
+  claim if result is not none {
+    any module in @modules { module.base <= address < module.end() }
+  }
+
+  module = try @modules.get(@modules.partition_point(each => each.end() <= address))
+  if address < module.base { return none }
+  Frame { module: module.name, offset: address - module.base }
+}
