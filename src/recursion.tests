@@ -1,0 +1,30 @@
+import ./fixtures { Letter, frames, generated_frames }
+
+test "a recursion folds to the stack that has none" {
+  expect without_loops(frames(each("xam", "xaam", "xaaaam", "xacbam", "xacbacbam", "xabaacam")))
+    == frames("xam")
+}
+
+test "a fault partway around a cycle keeps the way there" {
+  expect without_loops(frames(each("xbam", "xbacbam", "xbacbacbam"))) == frames("xbam")
+}
+
+test "an overflow keeps its cycle, wherever in it the stack ran out" {
+  expect without_repeats(frames(each("cbacbam", "acbacbam", "bacbacbam"))) == frames("cbam")
+}
+
+test "a stack with no recursion is left alone" {
+  stack = frames(each("", "a", "dcba"))
+  expect without_loops(stack) == stack and without_repeats(stack) == stack
+}
+
+test "without_loops matches a walk in from the outermost call" (letters: List<Letter>) {
+  stack = generated_frames(letters)
+  var path = List<Frame>()
+  for frame in reverse stack {
+    if path.find(frame) is some(at) { path.truncate(at) }
+    path.push(frame)
+  }
+
+  expect without_loops(stack) == path.reversed()
+}
