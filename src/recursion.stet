@@ -53,6 +53,8 @@ pub fn without_repeats(stack: [Frame]) -> List<Frame> {
 }
 
 pub spec fn loop_free(stack: [Frame]) -> [Frame] {
+  claim result.first() == stack.first()
+
   outermost = stack.last() else return []
   loop_free(stack[..stack.find(outermost) else 0]) + [outermost]
 }
