@@ -26,7 +26,11 @@ pub type Index {
 
 pub fn Index.new() -> Index { Index {} }
 
+pub fn Index.size(self) -> Size { @stacks.size }
+
 pub fn Index.add(edit self, stack: Signature) {
+  claim @size() == old @size() + 1
+
   var numbered = Numbered { size: stack.size }
   for depth, frame in stack {
     number = @numbers.get_or_insert(frame, FrameNumber(@holders.size))
@@ -41,6 +45,8 @@ pub fn Index.add(edit self, stack: Signature) {
 // Returns the position of the closest similar stack, and the earliest of them if there's a tie. An
 // empty stack has no frames to look up, so it finds nothing.
 pub fn Index.nearest(self, stack: Signature) -> Size? {
+  claim if result is some(position) { position < @size() }
+
   var numbers = [unseen; max_frames]
   for depth, frame in stack { numbers[depth] = @numbers.get(frame) else unseen }
   wanted = numbers[..stack.size]

@@ -20,12 +20,16 @@ pub fn ModuleName.parse(name: [u8]) -> ModuleName? {
   ModuleName { padded }
 }
 
+pub ModuleName is Ordered
+
 pub ModuleName is Shown {
   fn text(self) -> Text { @padded[..@padded.find_or_end(0)].utf8_lossy() }
 }
 
 // A place in the code, wherever its module was loaded.
 pub data Frame { module: ModuleName, offset: u32 }
+
+pub Frame is Ordered
 
 pub Frame is Shown {
   fn text(self) -> Text { "{@module}+0x{Int(@offset).hex(1)}" }

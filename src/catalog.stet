@@ -1,0 +1,114 @@
+// Remembers every dump that has been sorted, and the group that it's in.
+//
+// A group is measured from its founder, the signature that started it, and a signature's group is
+// decided once, when it's first seen. Nothing is ever decided again, so the catalog only grows.
+
+import ./dump { Fault }
+import ./index { Index }
+import ./signature { Helper, Signature }
+
+// The SHA-256 of a dump's file, which identifies the dump under any name.
+pub type Digest = [u8; 32]
+
+// A dump that has been read, and is waiting to be sorted.
+pub data Arrival { digest: Digest, path: Text, fault: Fault, signature: Signature }
+
+// `stack` is the position of the dump's signature in the catalog's `stacks`.
+pub data Member { path: Text, fault: Fault, stack: Size }
+
+// A group is known by its position in `founders`.
+pub type Catalog {
+  pub readonly helpers: List<Helper>,
+  pub readonly founders: List<Signature> = [],
+  pub readonly stacks: Map<Signature, Size> = Map(),  // The group of each signature.
+  pub readonly members: Map<Digest, Member> = Map(),
+  pub readonly first_new_group: Size = 0,
+}
+  // Each member has one signature, and each signature has one group, which exists.
+  claim every _, member in @members { member.stack < @stacks.size }
+  claim every _, group in @stacks { group < @founders.size }
+  claim every method { keeps(old self, self) }
+
+// Every group still has its number and its founder, and every dump is still in the same group.
+spec fn keeps(before: Catalog, after: Catalog) -> Bool {
+  after.helpers == before.helpers
+    and after.founders.size >= before.founders.size
+    and after.founders[..before.founders.size] == before.founders
+    and after.stacks.size >= before.stacks.size
+    and every i in 0..before.stacks.size {
+      after.stacks.key_at(i) == before.stacks.key_at(i)
+        and after.stacks.value_at(i) == before.stacks.value_at(i)
+    }
+    and every digest, member in before.members { after.members.get(digest) == member }
+}
+
+pub fn Catalog.new(take helpers: List<Helper>) -> Catalog { Catalog { helpers } }
+
+pub fn Catalog.group_of(self, digest: Digest) -> Size? {
+  @stacks.value_at((try @members.get(digest)).stack)
+}
+
+// Sorts the dumps that aren't in the catalog yet.
+pub fn Catalog.add(edit self, arrivals: [Arrival]) {
+  claim every arrival in arrivals {
+    @group_of(arrival.digest) is some(group) and group < @founders.size
+  }
+
+  claim every digest, _ in old @members { @group_of(digest) == (old self).group_of(digest) }
+
+  // Nothing else is added, and a dump is filed under its own signature.
+  claim every digest, member in @members {
+    (old @members).has(digest) or any arrival in arrivals {
+      arrival.digest == digest and arrival.signature == @stacks.key_at(member.stack)
+    }
+  }
+
+  commonest = @commonest_first(arrivals)
+  if not commonest.is_empty() { @first_new_group = @founders.size }
+
+  var index = Index()
+  for founder in @founders { index.add(founder) }
+
+  // The commonest form of a crash makes the best founder, so it gets the first chance to be one.
+  for signature in commonest { _ = @place(signature, edit index) }
+
+  for arrival in arrivals {
+    if @members.has(arrival.digest) { continue }
+    stack = @place(arrival.signature, edit index)
+    @members[arrival.digest] = Member { path: arrival.path, fault: arrival.fault, stack }
+  }
+}
+
+// Returns the signatures of the dumps that aren't in the catalog yet. Ties go by the signatures
+// themselves, so that the groups don't depend on the names or the order of the files.
+fn Catalog.commonest_first(self, arrivals: [Arrival]) -> List<Signature> {
+  var seen = Set<Digest>(), counts = Map<Signature, Int>()
+  for arrival in arrivals {
+    if @members.has(arrival.digest) or seen.has(arrival.digest) { continue }
+    seen.add(arrival.digest)
+    counts.increment(arrival.signature)
+  }
+
+  var counted = counts.into_list()
+  counted.sort_by(((signature, count)) => (-count, signature[..]))
+  counted.map(((signature, _)) => signature)
+}
+
+// Gives a signature a group unless it has one, and returns its position in `stacks`.
+fn Catalog.place(edit self, signature: Signature, edit founder_index: Index) -> Size {
+  require founder_index.size() == @founders.size
+  claim founder_index.size() == @founders.size
+  claim result < @stacks.size and @stacks.key_at(result) == signature
+  claim identical(@members, old @members)
+
+  if @stacks.position(signature) is some(known) { return known }
+
+  group = founder_index.nearest(signature) else @founders.size
+  if group == @founders.size {
+    @founders.push(signature)
+    founder_index.add(signature)
+  }
+
+  @stacks[signature] = group
+  @stacks.size - 1
+}
