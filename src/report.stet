@@ -1,0 +1,86 @@
+// Ranks a catalog's groups, and writes them out for people to read.
+
+import printf
+import ./catalog { Catalog, Member }
+import ./modules { Frame }
+
+const frames_shown = 5
+
+// A group's name is G and its number, counting from 1.
+pub data GroupName { group: Size }
+
+pub GroupName is Shown, FromText {
+  misfit = "must be a group's name, such as G12"
+
+  fn text(self) -> Text { "G{@group + 1}" }
+
+  fn read(text: Str) -> GroupName? {
+    number = try (try text.strip_prefix("G")).parse_digits(10)
+    GroupName { group: try Size.of(number - 1) }
+  }
+}
+
+// The typical dump is the first that was added with the group's commonest signature.
+data Summary { group: Size, dumps: Int, typical: Member }
+
+// Returns the largest group first, and the oldest first among equals.
+fn ranked(sorted: Catalog) -> List<Summary> {
+  var stack_counts = List.filled(sorted.stacks.size, 0)
+  for _, member in sorted.members { stack_counts[member.stack] += 1 }
+
+  var by_group = Map<Size, Summary>()
+  for _, member in sorted.members {
+    group = sorted.stacks.value_at(member.stack)
+    edit summary =
+      by_group.get_or_insert_by(group, () => Summary { group, dumps: 0, typical: member })
+    summary.dumps += 1
+    if stack_counts[member.stack] > stack_counts[summary.typical.stack] { summary.typical = member }
+  }
+
+  var summaries = by_group.values()
+  summaries.sort_by(summary => (-summary.dumps, summary.group))
+  summaries
+}
+
+// With a `top`, only that many of the largest groups are listed, along with every new one.
+pub fn ranking(sorted: Catalog, top: Size?) -> Text {
+  total = sorted.members.size
+  groups = sorted.founders.size
+  var out = "{total.with_noun("dump", "dumps")} in {groups.with_noun("group", "groups")}"
+  out.add(", {groups - sorted.first_new_group} new\n")
+
+  for rank, summary in ranked(sorted) {
+    is_new = summary.group >= sorted.first_new_group
+    if rank >= (top else groups) and not is_new { continue }
+
+    name = GroupName { group: summary.group }
+    share = (100.0 * F64(summary.dumps) / F64(total)).to_fixed(1)
+    out.add("\n{rank + 1}. {name}  {summary.dumps.with_noun("dump", "dumps")} ({share}%)")
+    out.add(if is_new { "  NEW\n" } else { "\n" })
+
+    typical = summary.typical
+    out.add("   typical: {printable(typical.path)} ({typical.fault.description})\n")
+    out.add("   stack:   {stack_line(sorted.stacks.key_at(typical.stack), frames_shown)}\n")
+  }
+
+  out
+}
+
+// Lists a group's dumps, one path on each line.
+pub fn members(sorted: Catalog, name: GroupName) -> Text {
+  var out = ""
+  for _, member in sorted.members {
+    if sorted.stacks.value_at(member.stack) == name.group { out.add("{printable(member.path)}\n") }
+  }
+
+  out
+}
+
+fn stack_line(stack: [Frame], most: Size) -> Text {
+  if stack.is_empty() { return "no usable frames" }
+  line = stack.first_items(most).map(frame => "{frame}").join(" < ")
+  if stack.size > most { "{line} < ..." } else { line }
+}
+
+// Whoever uploaded a dump may have chosen its name.
+fn printable(path: Str) -> Text { printf.replace_control_chars(path) }
