@@ -3,6 +3,7 @@
 // A group is measured from its founder, the signature that started it, and a signature's group is
 // decided once, when it's first seen. Nothing is ever decided again, so the catalog only grows.
 
+import bytes { Bytes }
 import ./dump { Fault }
 import ./index { Index }
 import ./signature { Helper, Signature }
@@ -27,7 +28,10 @@ pub type Catalog {
   // Each member has one signature, and each signature has one group, which exists.
   claim every _, member in @members { member.stack < @stacks.size }
   claim every _, group in @stacks { group < @founders.size }
+  claim @first_new_group <= @founders.size
   claim every method { keeps(old self, self) }
+
+pub Catalog is Bytes { is_saved = true }
 
 // Every group still has its number and its founder, and every dump is still in the same group.
 spec fn keeps(before: Catalog, after: Catalog) -> Bool {

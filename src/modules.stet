@@ -2,6 +2,8 @@
 
 must not panic
 
+import bytes { Bytes }
+
 pub const name_size = 16
 
 // A name as the machine stores it, padded with zeros. Its fixed size makes a Frame a plain value
@@ -20,7 +22,7 @@ pub fn ModuleName.parse(name: [u8]) -> ModuleName? {
   ModuleName { padded }
 }
 
-pub ModuleName is Ordered
+pub ModuleName is Ordered, Bytes
 
 pub ModuleName is Shown {
   fn text(self) -> Text { @padded[..@padded.find_or_end(0)].utf8_lossy() }
@@ -29,7 +31,7 @@ pub ModuleName is Shown {
 // A place in the code, wherever its module was loaded.
 pub data Frame { module: ModuleName, offset: u32 }
 
-pub Frame is Ordered
+pub Frame is Ordered, Bytes
 
 pub Frame is Shown {
   fn text(self) -> Text { "{@module}+0x{Int(@offset).hex(1)}" }
