@@ -3,14 +3,31 @@
 
 import cli
 import io
+import system
+import ./catalog { Arrival, Catalog }
+import ./catalog_file { Unusable }
+import ./intake
+import ./report
 import ./samples
+import ./signature { Helper }
 import ./wren
 
 // Groups crash dumps by their likely cause.
-data Options { command: Command }
+data Options {
+  catalog: cli.File?,  // where the groups are kept (default: dumpsort.catalog)
+  command: Command,
+}
 
 type Command =
-  | sample(SampleOptions)  // make up some dumps to try this on
+  | add(paths: Paths, AddOptions)  // sort these dumps, or folders of them, and rank the groups
+  | sample(SampleOptions)          // make up some dumps to try this on
+
+type Paths = List<cli.File> where it.size > 0
+
+data AddOptions {
+  helpers: List<Helper>,  // in a new catalog, also skip this MODULE or MODULE+0xOFFSET
+  top: Size?,             // list only the N largest groups, and the new ones
+}
 
 data SampleOptions {
   out: cli.File,                // the folder to write them to
@@ -19,23 +36,80 @@ data SampleOptions {
   seed: u32 = 1,                // another seed gives other crashes from the same bugs
 }
 
-Options is cli.Cli { command as "COMMAND" }
+Options is cli.Cli { catalog as "--catalog FILE", command as "COMMAND" }
+AddOptions is cli.Cli { helpers as "--helper CODE", top as "--top N" }
 SampleOptions is cli.Cli { out as "--out FOLDER" }
 
 const exit_ok: u8 = 0
+const exit_some_skipped: u8 = 1
 const exit_failed: u8 = 2
+
+data Refusal { message: Text }
 
 fn main() -> u8 {
   options = cli.read<Options>("dumpsort") catch e { return cli.report(e) }
-  run(options) catch e { io.report(exit_failed, "dumpsort: {e}") }
+  catalog_path: Path = if options.catalog is some(file) { file.path() } else { "dumpsort.catalog" }
+  run(options.command, catalog_path) catch e {
+    complain(match e {
+      io.Error(error) => error.unquoted()
+      Unusable(problem) => "{catalog_path.display()}: {problem.message}"
+      Refusal(refusal) => refusal.message
+    })
+
+    exit_failed
+  }
 }
 
-fn run(options: Options) -> u8 {
-  match options.command {
-    :sample(sampling) => write_samples(sampling.out.path(), sampling)
+fn complain(message: Str) { Log.line("dumpsort: {system.unquoted_line(message)}") }
+
+fn run(command: Command, catalog_path: Path) -> u8 {
+  match command {
+    :add(paths, options) => return add(paths.map(file => file.path()), options, catalog_path)
+    :sample(options) => write_samples(options.out.path(), options)
   }
 
   exit_ok
+}
+
+fn add(places: [Path], options: AddOptions, catalog_path: Path) -> u8 {
+  loop {
+    helpers = load_if_present(catalog_path)?.helpers else options.helpers
+    check_helpers(options.helpers, helpers)
+    batch = intake.read_batch(places, helpers, except: io.stat(catalog_path))
+    sorted = add_to_saved(batch.arrivals, helpers, catalog_path) catch OtherHelpers { continue }
+
+    for skipped in batch.skipped { complain("skipped {skipped.path}: {skipped.reason}") }
+    io.write_stdout(report.ranking(sorted, options.top))
+    return if batch.skipped.is_empty() { exit_ok } else { exit_some_skipped }
+  }
+}
+
+// While the dumps were being read, another run started the catalog with other helpers.
+data OtherHelpers {}
+
+// Other runs wait their turn, and the file is replaced whole or not at all.
+fn add_to_saved(arrivals: [Arrival], helpers: [Helper], catalog_path: Path) -> Catalog {
+  var sorted = Catalog(helpers)
+  io.update(catalog_path, saved => {
+    sorted = if saved is some(file) { catalog_file.decode(file) } else { Catalog(helpers) }
+    if sorted.helpers != helpers { fail OtherHelpers {} }
+    sorted.add(arrivals)
+    catalog_file.encode(sorted)
+  })
+
+  sorted
+}
+
+fn load_if_present(catalog_path: Path) -> Catalog? {
+  file = io.read(catalog_path) catch io.Error { reason: :missing, .. } { return none }
+  catalog_file.decode(file)
+}
+
+// With other helpers, a crash that's already in the catalog could land in a second group.
+fn check_helpers(asked: [Helper], kept: [Helper]) {
+  if asked.is_empty() or Set.of(asked) == Set.of(kept) { return }
+  listed = if kept.is_empty() { "none" } else { kept.map(helper => "{helper}").join(", ") }
+  fail Refusal { message: "a catalog keeps the helpers that it was started with: {listed}" }
 }
 
 fn write_samples(folder: Path, options: SampleOptions) {

@@ -1,9 +1,208 @@
 // These tests run the real main on a simulated machine.
 
-import server/scenarios { CommandResult, read_file_bytes, run_command }
-import ./dump
+import server/scenarios {
+  CommandResult, check_all_or_nothing, check_concurrent, read_file, read_file_bytes, run_command,
+  write_file,
+}
+import ./dump { Fault }
+import ./fixtures { Letter, module_name }
+import ./modules { Module }
+import ./wren { Process }
 
-fn with_tool(scene: fn()) { scenarios.run(main, autostart: false, scene) }
+type Page = u16 where it >= 1
+data Bases { app: Page = 1, library: Page = 1 }
+
+// A lower-case letter is a function in app, and "!" is one in libabort.
+fn dump_of(
+  stack: [u8],
+  id: u64 = 0,
+  bases: Bases = Bases {},
+  fault: Fault = :bad_read,
+) -> List<u8> {
+  app = Module { name: module_name("app"), base: u32(bases.app) * 0x2000, size: 0x1000 }
+  library = Module {
+    name: module_name("libabort"),
+    base: u32(bases.library) * 0x2000 + 0x1000,
+    size: 0x1000,
+  }
+
+  calls = stack.map(letter => (if letter == '!' { library.base } else { app.base }) + letter)
+  wren.write_dump(Process { crash_id: id, fault, modules: [app, library], calls })
+}
+
+fn with_tool(scene: fn()) {
+  scenarios.run(main, autostart: false, () => {
+    write_file("monday/1", dump_of("xam"))
+    write_file("monday/2", dump_of("ybm"))
+    write_file("monday/late/3", dump_of("!ybbbm", bases: Bases { app: 9, library: 4 }))
+    write_file("tuesday/4", dump_of("zm", fault: :abort))
+    write_file("tuesday/5", dump_of("xaam"))
+    write_file("tuesday/6", dump_of("xacm"))
+    scene()
+  })
+}
+
+const after_monday = """
+  3 dumps in 2 groups, 2 new
+
+  1. G1  2 dumps (66.7%)  NEW
+     typical: monday/2 (bad read)
+     stack:   app+0x79 < app+0x62 < app+0x6d
+
+  2. G2  1 dump (33.3%)  NEW
+     typical: monday/1 (bad read)
+     stack:   app+0x78 < app+0x61 < app+0x6d
+
+  """
+
+const after_tuesday = """
+  6 dumps in 3 groups, 1 new
+
+  1. G2  3 dumps (50.0%)
+     typical: monday/1 (bad read)
+     stack:   app+0x78 < app+0x61 < app+0x6d
+
+  2. G1  2 dumps (33.3%)
+     typical: monday/2 (bad read)
+     stack:   app+0x79 < app+0x62 < app+0x6d
+
+  3. G3  1 dump (16.7%)  NEW
+     typical: tuesday/4 (abort)
+     stack:   app+0x7a < app+0x6d
+
+  """
+
+fn heading(result: CommandResult) -> Text { result.stdout.cut('\n').0 }
+
+test "groups keep their names as their ranks change, and a repeated add changes nothing"
+    with scenarios {
+  with_tool(() => {
+    expect run_command("add monday") == CommandResult { stdout: after_monday }
+    expect run_command("add tuesday") == CommandResult { stdout: after_tuesday }
+    expect run_command("add monday/1 tuesday monday") == CommandResult { stdout: after_tuesday }
+  })
+}
+
+test "load addresses and recursion depth don't part two dumps" (
+  inner: List<Letter>,
+  cycle: List<Letter>,
+  outer: List<Letter>,
+  depth: u8,
+  bases: Bases,
+  fault: Fault,
+) with scenarios {
+  shallow = (inner + cycle + outer).map(letter => u8(letter))
+  deep = (inner + List.filled(Int(depth) + 1, cycle).join([]) + outer).map(letter => u8(letter))
+  with_tool(() => {
+    write_file("shallow", dump_of(shallow, id: 1, fault: fault))
+    write_file("deep", dump_of(deep, id: 2, bases: bases, fault: fault))
+    expect heading(run_command("add shallow")) == "1 dump in 1 group, 1 new"
+    expect heading(run_command("add deep")) == "2 dumps in 1 group, 0 new"
+  })
+}
+
+test "files that can't be read are named, and the rest are sorted" with scenarios {
+  with_tool(() => {
+    write_file("monday/notes", "not a dump")
+    write_file("monday/short", dump_of("xam")[..90])
+    expect run_command("add gone monday") == CommandResult {
+      exit_code: 1,
+      stdout: after_monday,
+      stderr: """
+        dumpsort: skipped gone: no such file or folder
+        dumpsort: skipped monday/notes: not a crash dump
+        dumpsort: skipped monday/short: the dump is damaged or cut short: its checksum is wrong
+
+        """,
+    }
+  })
+}
+
+test "the catalog may be in the folder of dumps" with scenarios {
+  with_tool(() => {
+    for _ in 0..2 {
+      expect run_command("add monday --catalog monday/all")
+        == CommandResult { stdout: after_monday }
+    }
+  })
+}
+
+test "a file that isn't a sound catalog is never replaced" with scenarios {
+  with_tool(() => {
+    write_file("notes", "keep me")
+    expect run_command("add monday --catalog notes")
+      == CommandResult { exit_code: 2, stderr: "dumpsort: notes: not a catalog\n" }
+    expect read_file("notes") == "keep me"
+
+    write_file("cut", "dumpsort catalog\n")
+    expect run_command("add monday --catalog cut")
+      == CommandResult { exit_code: 2, stderr: "dumpsort: cut: the catalog is damaged\n" }
+  })
+}
+
+test "a catalog remembers its helpers, and refuses others" with scenarios {
+  with_tool(() => {
+    write_file("logged", dump_of("lxam"))
+    expect run_command("add monday --helper app+0x6c --helper mylog").stdout == after_monday
+    expect heading(run_command("add logged")) == "4 dumps in 2 groups, 0 new"
+    expect run_command("add logged --helper mylog --helper app+0x6c").exit_code == 0
+    expect run_command("add tuesday --helper mylog") == CommandResult {
+      exit_code: 2,
+      stderr: "dumpsort: a catalog keeps the helpers that it was started with: app+0x6c, mylog\n",
+    }
+  })
+}
+
+table Concurrent | arguments: Str {
+  monday         | "add monday"
+  tuesday        | "add tuesday"
+  with_helper    | "add tuesday --helper app+0x61"
+}
+
+test "two commands at once act as if one ran after the other" with scenarios {
+  (first, second) = (each(Concurrent.all), each(Concurrent.all))
+  with_tool(() => check_concurrent(first.arguments, second.arguments))
+}
+
+// This adds one dump, since one that the disk fails to read doesn't hold back the rest of a batch.
+test "whatever fails, the catalog is the old one or the new one" with scenarios {
+  with_tool(() => {
+    expect run_command("add monday").exit_code == 0
+    check_all_or_nothing("add tuesday/4")
+  })
+}
+
+test "whatever fails in a batch, no member moves and no dump is dropped in silence" with scenarios {
+  with_tool(() => {
+    expect run_command("add monday").exit_code == 0
+    var result = CommandResult {}
+    simulate(() => { result = run_command("add tuesday") })
+
+    groups = saved_groups()
+    for (path, group) in [("monday/1", 1), ("monday/2", 0), ("monday/late/3", 0)] {
+      expect groups.get(path) == group
+    }
+
+    for (path, group) in [("tuesday/4", 2), ("tuesday/5", 1), ("tuesday/6", 1)] {
+      if groups.get(path) is some(found) {
+        expect found == group
+      } else if result.exit_code == 1 {
+        expect result.stderr.contains("skipped {path}:")
+          or result.stderr.contains("skipped tuesday:")
+      } else {
+        expect result.exit_code != 0 and groups.size == 3
+      }
+    }
+
+    expect run_command("add tuesday").exit_code == 0 and saved_groups().size == 6
+  })
+}
+
+fn saved_groups() -> Map<Text, Size> {
+  sorted =
+    catalog_file.decode(read_file_bytes("dumpsort.catalog") else panic("the catalog is gone"))
+  Map.of(sorted.members.values(), member => (member.path, sorted.stacks.value_at(member.stack)))
+}
 
 test "sample writes dumps that can be read" with scenarios {
   with_tool(() => {
@@ -19,6 +218,7 @@ test "sample writes dumps that can be read" with scenarios {
 test "a wrong command line exits with 2" with scenarios {
   with_tool(() => {
     expect run_command("").exit_code == 2
+    expect run_command("add").exit_code == 2
     expect run_command("sample --out d --bugs 0").exit_code == 2
     expect run_command("--help").stdout.contains("usage")
   })

@@ -47,7 +47,7 @@ pub fn ranking(sorted: Catalog, top: Size?) -> Text {
   total = sorted.members.size
   groups = sorted.founders.size
   var out = "{total.with_noun("dump", "dumps")} in {groups.with_noun("group", "groups")}"
-  out.add(", {groups - sorted.first_new_group} new\n")
+  out.add(", {(groups - sorted.first_new_group).with_commas()} new\n")
 
   for rank, summary in ranked(sorted) {
     is_new = summary.group >= sorted.first_new_group

@@ -1,0 +1,84 @@
+// Finds the dumps that the command line names, and reads them on all cores.
+
+import cores
+import io
+import sha256
+import ./catalog { Arrival }
+import ./dump { Unreadable }
+import ./signature { Helper }
+
+pub data Skipped { path: Text, reason: Text }
+
+// Every file that was found is in one of the two lists.
+pub data Batch { arrivals: List<Arrival> = [], skipped: List<Skipped> = [] }
+
+type Outcome = arrived(Arrival) | skipped(Skipped)
+
+// Reads each file, and all that's below each folder, apart from the one file `except`. A file that
+// can't be read doesn't stop the rest.
+pub fn read_batch(places: [Path], helpers: [Helper], except: io.Stat?) -> Batch {
+  var batch = Batch {}, files = List<Path>()
+  for place in places {
+    found = find_files(place, edit batch.skipped) catch e {
+      batch.skipped.push(Skipped { path: place.display(), reason: "{e.reason}" })
+      continue
+    }
+
+    for (path, stat) in found {
+      if not (except is some(other) and stat.is_same_file(other)) { files.push(path) }
+    }
+  }
+
+  for outcome in cores.map(files, file => read_outcome(file, helpers)) {
+    match outcome {
+      :arrived(arrival) => batch.arrivals.push(arrival)
+      :skipped(skipped) => batch.skipped.push(skipped)
+    }
+  }
+
+  batch
+}
+
+fn find_files(place: Path, edit skipped: List<Skipped>) -> List<(Path, io.Stat)> {
+  stat = io.stat(place) else fail io.error(place, :missing)
+  if stat.kind is not :folder { return [(place, stat)] }
+
+  entries = io.walk(place, _ => true, on_failure: (below, e) => {
+    skipped.push(Skipped { path: "{place.display()}/{below}", reason: "{e.reason}" })
+  })
+
+  entries.filter_map(entry => if entry.stat.kind is :folder {
+    none
+  } else {
+    (entry.path, entry.stat)
+  })
+}
+
+fn read_outcome(path: Path, helpers: [Helper]) -> Outcome {
+  :arrived(read_arrival(path, helpers)) catch e {
+    reason = match e {
+      io.Error(error) => "{error.reason}"
+      Unreadable(problem) => Text(problem.message)
+    }
+
+    :skipped(Skipped { path: path.display(), reason })
+  }
+}
+
+fn read_arrival(path: Path, helpers: [Helper]) -> Arrival {
+  file = read_dump_file(path)
+  crash = dump.decode(file)
+  Arrival {
+    digest: sha256.sha256(file),
+    path: path.display(),
+    fault: crash.fault,
+    signature: signature.of(crash, helpers),
+  }
+}
+
+// A stray file in a folder of dumps may be huge, so its first bytes are checked before it's read.
+fn read_dump_file(path: Path) -> List<u8> {
+  file = io.open(path)
+  if file.read_exact(0, dump.magic.size) != dump.magic.bytes { fail Unreadable.not_a_dump }
+  file.read_all()
+}
