@@ -3,8 +3,8 @@
 import cores
 import io
 import sha256
-import ./catalog { Arrival }
-import ./dump { Unreadable }
+import ./catalog { Arrival, Digest }
+import ./dump { Dump, Unreadable }
 import ./signature { Helper }
 
 pub data Skipped { path: Text, reason: Text }
@@ -66,19 +66,20 @@ fn read_outcome(path: Path, helpers: [Helper]) -> Outcome {
 }
 
 fn read_arrival(path: Path, helpers: [Helper]) -> Arrival {
-  file = read_dump_file(path)
-  crash = dump.decode(file)
+  (crash, digest) = read_dump(path)
   Arrival {
-    digest: sha256.sha256(file),
+    digest,
     path: path.display(),
     fault: crash.fault,
     signature: signature.of(crash, helpers),
   }
 }
 
-// A stray file in a folder of dumps may be huge, so its first bytes are checked before it's read.
-fn read_dump_file(path: Path) -> List<u8> {
+pub fn read_dump(path: Path) -> (Dump, Digest) {
+  // A stray file in a folder of dumps may be huge, so its first bytes are checked before it's read.
   file = io.open(path)
   if file.read_exact(0, dump.magic.size) != dump.magic.bytes { fail Unreadable.not_a_dump }
-  file.read_all()
+
+  contents = file.read_all()
+  (dump.decode(contents), sha256.sha256(contents))
 }

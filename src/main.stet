@@ -6,8 +6,9 @@ import io
 import system
 import ./catalog { Arrival, Catalog }
 import ./catalog_file { Unusable }
+import ./dump
 import ./intake
-import ./report
+import ./report { GroupName }
 import ./samples
 import ./signature { Helper }
 import ./wren
@@ -20,6 +21,9 @@ data Options {
 
 type Command =
   | add(paths: Paths, AddOptions)  // sort these dumps, or folders of them, and rank the groups
+  | report(ReportOptions)          // rank the groups again
+  | members(group: GroupName)      // list the dumps in a group
+  | show(dump: cli.File)           // decode one dump, and say which group it's in
   | sample(SampleOptions)          // make up some dumps to try this on
 
 type Paths = List<cli.File> where it.size > 0
@@ -27,6 +31,10 @@ type Paths = List<cli.File> where it.size > 0
 data AddOptions {
   helpers: List<Helper>,  // in a new catalog, also skip this MODULE or MODULE+0xOFFSET
   top: Size?,             // list only the N largest groups, and the new ones
+}
+
+data ReportOptions {
+  top: Size?,  // list only the N largest groups, and the new ones
 }
 
 data SampleOptions {
@@ -38,6 +46,7 @@ data SampleOptions {
 
 Options is cli.Cli { catalog as "--catalog FILE", command as "COMMAND" }
 AddOptions is cli.Cli { helpers as "--helper CODE", top as "--top N" }
+ReportOptions is cli.Cli { top as "--top N" }
 SampleOptions is cli.Cli { out as "--out FOLDER" }
 
 const exit_ok: u8 = 0
@@ -65,6 +74,9 @@ fn complain(message: Str) { Log.line("dumpsort: {system.unquoted_line(message)}"
 fn run(command: Command, catalog_path: Path) -> u8 {
   match command {
     :add(paths, options) => return add(paths.map(file => file.path()), options, catalog_path)
+    :report(options) => io.write_stdout(report.ranking(load(catalog_path), options.top))
+    :members(name) => list_members(name, load(catalog_path))
+    :show(file) => show(file.path(), load_if_present(catalog_path) else Catalog([]))
     :sample(options) => write_samples(options.out.path(), options)
   }
 
@@ -100,9 +112,10 @@ fn add_to_saved(arrivals: [Arrival], helpers: [Helper], catalog_path: Path) -> C
   sorted
 }
 
+fn load(catalog_path: Path) -> Catalog { catalog_file.decode(io.read(catalog_path)) }
+
 fn load_if_present(catalog_path: Path) -> Catalog? {
-  file = io.read(catalog_path) catch io.Error { reason: :missing, .. } { return none }
-  catalog_file.decode(file)
+  load(catalog_path) catch io.Error { reason: :missing, .. } { none }
 }
 
 // With other helpers, a crash that's already in the catalog could land in a second group.
@@ -110,6 +123,19 @@ fn check_helpers(asked: [Helper], kept: [Helper]) {
   if asked.is_empty() or Set.of(asked) == Set.of(kept) { return }
   listed = if kept.is_empty() { "none" } else { kept.map(helper => "{helper}").join(", ") }
   fail Refusal { message: "a catalog keeps the helpers that it was started with: {listed}" }
+}
+
+fn list_members(name: GroupName, sorted: Catalog) {
+  if name.group >= sorted.founders.size { fail Refusal { message: "there's no group {name}" } }
+  io.write_stdout(report.members(sorted, name))
+}
+
+fn show(path: Path, sorted: Catalog) {
+  (crash, digest) = intake.read_dump(path) catch dump.Unreadable(problem) {
+    fail Refusal { message: "{path.display()}: {problem.message}" }
+  }
+
+  io.write_stdout(report.details(crash, digest, sorted))
 }
 
 fn write_samples(folder: Path, options: SampleOptions) {

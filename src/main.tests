@@ -153,10 +153,54 @@ test "a catalog remembers its helpers, and refuses others" with scenarios {
   })
 }
 
+test "report and members read what add saved" with scenarios {
+  with_tool(() => {
+    expect run_command("report") == CommandResult {
+      exit_code: 2,
+      stderr: "dumpsort: dumpsort.catalog: no such file or folder\n",
+    }
+
+    expect run_command("add monday").exit_code == 0 and run_command("add tuesday").exit_code == 0
+    expect run_command("report") == CommandResult { stdout: after_tuesday }
+    expect not run_command("report --top 1").stdout.contains("G1")
+    expect run_command("members G2") == CommandResult { stdout: "monday/1\ntuesday/5\ntuesday/6\n" }
+    expect run_command("members G4")
+      == CommandResult { exit_code: 2, stderr: "dumpsort: there's no group G4\n" }
+  })
+}
+
+test "show decodes a dump, and knows it under another name" with scenarios {
+  with_tool(() => {
+    write_file("copy", read_file_bytes("monday/late/3") else panic("it was written"))
+    expect run_command("show copy").stdout.contains("group:     not in the catalog")
+    expect run_command("add monday").exit_code == 0
+    expect run_command("show copy").stdout == """
+      fault:     bad read at libabort+0x3d
+      group:     G1
+      signature: app+0x79 < app+0x62 < app+0x6d
+      modules:
+        0x00009000-0x0000a000  libabort
+        0x00012000-0x00013000  app
+      calls:
+        0x00009021  libabort+0x21
+        0x00012079  app+0x79
+        0x00012062  app+0x62
+        0x00012062  app+0x62
+        0x00012062  app+0x62
+        0x0001206d  app+0x6d
+
+      """
+
+    expect run_command("show dumpsort.catalog")
+      == CommandResult { exit_code: 2, stderr: "dumpsort: dumpsort.catalog: not a crash dump\n" }
+  })
+}
+
 table Concurrent | arguments: Str {
   monday         | "add monday"
   tuesday        | "add tuesday"
   with_helper    | "add tuesday --helper app+0x61"
+  report         | "report"
 }
 
 test "two commands at once act as if one ran after the other" with scenarios {

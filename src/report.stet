@@ -1,8 +1,10 @@
 // Ranks a catalog's groups, and writes them out for people to read.
 
 import printf
-import ./catalog { Catalog, Member }
+import ./catalog { Catalog, Digest, Member }
+import ./dump { Dump }
 import ./modules { Frame }
+import ./signature
 
 const frames_shown = 5
 
@@ -74,6 +76,31 @@ pub fn members(sorted: Catalog, name: GroupName) -> Text {
   }
 
   out
+}
+
+// Describes one dump, with both its whole stack and the signature that sorting makes of it.
+pub fn details(crash: Dump, digest: Digest, sorted: Catalog) -> Text {
+  name = sorted.group_of(digest).map(group => "{GroupName { group }}") else "not in the catalog"
+  var out = "fault:     {crash.fault.description} at {place(crash, crash.program_counter)}\n"
+  out.add("group:     {name}\n")
+  out.add("signature: {stack_line(signature.of(crash, sorted.helpers), signature.max_frames)}\n")
+
+  out.add("modules:\n")
+  for module in crash.loaded.modules {
+    out.add("  0x{Int(module.base).hex(8)}-0x{module.end().hex(8)}  {module.name}\n")
+  }
+
+  out.add("calls:\n")
+  for address in crash.calls {
+    out.add("  0x{Int(address).hex(8)}  {place(crash, address)}\n")
+  }
+
+  if crash.is_stack_broken { out.add("  (the rest of the stack is broken)\n") }
+  out
+}
+
+fn place(crash: Dump, address: u32) -> Text {
+  crash.loaded.locate(address).map(frame => "{frame}") else "an address in no module"
 }
 
 fn stack_line(stack: [Frame], most: Size) -> Text {

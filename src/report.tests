@@ -1,6 +1,7 @@
 import sha256
 import ./catalog { Arrival }
 import ./fixtures { frames }
+import ./modules { ModuleTable }
 
 // Each dump is a path and a stack.
 fn add(edit sorted: Catalog, dumps: [(Str, Str)]) {
@@ -62,4 +63,26 @@ test "a path can't add lines or escape codes to the output" {
 test "a group's name reads back, and nothing else is one" {
   expect GroupName.read("G12") is some(name) and name.group == 11 and "{name}" == "G12"
   expect GroupName.read(each("", "G", "G0", "12", "G-1", "G99999999999999999999")) is none
+}
+
+test "a dump's details say what's missing from it" {
+  loaded = ModuleTable.of([]) else panic("nothing overlaps")
+  crash = Dump {
+    fault: :bad_instruction,
+    program_counter: 4,
+    loaded,
+    calls: [16],
+    is_stack_broken: true,
+  }
+
+  expect details(crash, sha256.sha256(""), Catalog([])) == """
+    fault:     bad instruction at an address in no module
+    group:     not in the catalog
+    signature: no usable frames
+    modules:
+    calls:
+      0x00000010  an address in no module
+      (the rest of the stack is broken)
+
+    """
 }
