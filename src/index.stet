@@ -55,6 +55,7 @@ pub fn Index.nearest(self, stack: Signature) -> Size? {
   for depth in @rare_depths(wanted) {
     for position in @holders[wanted[depth]] {
       other = @stacks[position]
+      if lacks_too_much(other, wanted, best_distance) { continue }
       found = distance.within(wanted, other.frames[..other.size], best_distance) else continue
       if found < best_distance or position < (best else @stacks.size) {
         best = Size(position)
@@ -66,11 +67,28 @@ pub fn Index.nearest(self, stack: Signature) -> Size? {
   best
 }
 
+// Returns true if the wanted frames that `other` lacks already weigh more than the limit. That
+// rules out most candidates, for a few vector comparisons in place of a table of edits.
+simd fn lacks_too_much(other: Numbered, wanted: [FrameNumber], limit: Int) -> Bool {
+  var lacking = 0
+  for depth, number in wanted {
+    var matches: u32 = 0
+    for k in 0..max_frames { matches |= u32(other.frames[k] == number) }
+    lacking += if matches == 0 { weights[depth] } else { 0 }
+    if lacking > limit { return true }
+  }
+
+  false
+}
+
 // Returns the depths of the rarest frames, as many as it takes to outweigh `max_similar`. The first
 // frame does that by itself, so there are always enough.
 fn Index.rare_depths(self, wanted: [FrameNumber]) -> List<Int> {
   var depths = List.filled_by(wanted.size, depth => depth)
-  depths.sort_by(depth => @holders[wanted[depth]].size)
+
+  // A light frame does little to fill the quota, so it has to be that much rarer to be worth
+  // taking.
+  depths.sort_by(depth => F64(@holders[wanted[depth]].size) / F64(weights[depth]))
 
   var count = 0, weight = 0
   while count < depths.size and weight <= max_similar {

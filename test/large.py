@@ -1,0 +1,60 @@
+#!/usr/bin/env python3
+"""Runs the built program, $PROGRAM, on many dumps and on huge ones.
+
+The dumps are written here from the format's description, and not by the program's own writer.
+"""
+import os
+import random
+import struct
+import subprocess
+import sys
+import time
+import zlib
+
+DUMPS = int(sys.argv[1]) if len(sys.argv) > 1 else 20_000
+BAD_READ, STACK_OVERFLOW = 0, 5
+STACK = 0xC000_0000
+rng = random.Random(1)
+
+
+def write_dump(path, functions, fault=BAD_READ):
+    base = rng.randrange(1, 0x4000) * 0x10000
+    body = b"WRN1" + struct.pack("<IQIIII", fault, rng.getrandbits(64), base, STACK, STACK, 1)
+    body += struct.pack("<16sII", b"app", base, 0x4000_0000)
+    links = [STACK + 12 * depth for depth in range(1, len(functions))] + [0]
+    body += b"".join(struct.pack("<III", link, base + 16 * f, 0) for link, f in zip(links, functions))
+    with open(path, "wb") as file:
+        file.write(body + struct.pack("<I", zlib.crc32(body)))
+
+
+def add(folder, expected):
+    start = time.monotonic()
+    command = [os.environ["PROGRAM"], "add", folder, "--catalog", folder + ".catalog"]
+    result = subprocess.run(command, capture_output=True, text=True, check=True, timeout=60)
+    heading = result.stdout.partition("\n")[0]
+    print(f"{folder}: {heading}, in {time.monotonic() - start:.2f} s")
+    assert heading.startswith(expected), f"expected {expected}"
+
+
+# Every dump faults in the same function and starts a group, so only the index saves comparing each
+# pair. The second and third frames are the dump's own, and the rest are common.
+os.mkdir("distinct")
+for n in range(DUMPS):
+    write_dump(f"distinct/{n}", [0, 100 + 2 * n, 101 + 2 * n] + rng.sample(range(1, 100), 13))
+add("distinct", f"{DUMPS:,} dumps in {DUMPS:,} groups")
+
+# The index's worst case: no frame is rare.
+os.mkdir("common")
+for n in range(DUMPS):
+    write_dump(f"common/{n}", [0] + rng.sample(range(1, 300), 15))
+add("common", f"{DUMPS:,} dumps in ")
+
+# Each stack of a million calls lands with a shallow one.
+os.mkdir("deep")
+write_dump("deep/recursion", [1] + [2, 3] * 500_000 + [4])
+write_dump("deep/recursion-shallow", [1, 2, 4])
+write_dump("deep/overflow", [6] + [5, 6] * 500_000 + [4], STACK_OVERFLOW)
+write_dump("deep/overflow-shallow", [5, 6, 4], STACK_OVERFLOW)
+write_dump("deep/no-recursion", list(range(10, 1_000_010)))
+write_dump("deep/no-recursion-shallow", list(range(10, 26)))
+add("deep", "6 dumps in 3 groups")
