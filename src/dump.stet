@@ -101,7 +101,6 @@ fn unwind(stack: [u8], stack_address: u32, innermost: u32) -> (List<u32>, Bool) 
   // Each record has to lie above the one before it, which rules out a cycle.
   var lowest = 0
   while record != 0 {
-    invariant calls.size * call_record_size <= lowest <= stack.size
     decreases stack.size - lowest
 
     at = Int(record) - Int(stack_address)

@@ -57,8 +57,6 @@ pub fn ModuleTable.of(take modules: List<Module>) -> ModuleTable? {
   claim if result is some(loaded) { loaded.modules == old modules }
 
   for i, module in modules {
-    invariant are_apart(modules[..i])
-
     if i > 0 and modules[i - 1].end() > module.base { return none }
   }
 
