@@ -19,3 +19,23 @@
    none. The index saves time, and never changes the answer.
 6. A damaged file never crashes the sorter or keeps the other dumps from being sorted, and I am told
    about it.
+
+## Other rules
+- A frame is a function, so two faults at different places in one function aren't told apart. Nor are
+  two kinds of fault with the same signature.
+- Folding erases everything between a function's outermost and innermost calls. A stack overflow
+  keeps its cycle instead, with each function once.
+- An overflow that happens in a function outside its cycle is grouped under that function.
+- A dump whose stack was overwritten is readable, and is sorted by the calls that can be followed.
+  All dumps with no usable frames share one group.
+- In one `add`, commoner signatures are placed first, so the groups don't depend on the names or the
+  order of the files. They can depend on how the dumps were divided among runs.
+- A signature that's equally close to two groups joins the older. Groups of equal size rank oldest
+  first.
+- A group's typical dump is the first that was added with its commonest signature, so it can change.
+- A dump is listed under the path that it was first added by, even if the file has since gone.
+- A catalog keeps the helpers that it was started with, and an `add` that names others is refused.
+- Every file below a folder is tried, whatever its name, except the catalog. Links to folders, links
+  that leave the folder and pipes are reported as skipped.
+- A dump that the disk fails to read is skipped like a damaged one, and a later `add` can pick it up.
+- A catalog that's damaged, or a file that isn't one, is never overwritten.
