@@ -56,6 +56,10 @@ pub data Dump {
 }
 
 pub fn decode(file: [u8]) -> Dump fails Unreadable {
+  // Only a release proves `must not panic`, but every `stet prove` proves these.
+  claim never panics
+  claim terminates
+
   if not file.starts_with(magic) { fail :not_a_dump }
   if file.size < header_size + checksum_size { fail :truncated }
   body = file[..file.size - checksum_size]

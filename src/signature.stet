@@ -52,6 +52,9 @@ fn telling_frames(calls: [u32], loaded: ModuleTable, helpers: [Helper]) -> List<
 }
 
 pub fn of(crash: Dump, helpers: [Helper]) -> Signature {
+  claim never panics
+  claim terminates
+
   // Folding never hides the function that faulted.
   claim if crash.fault is not :stack_overflow {
     result.first() == telling_frames(crash.calls, crash.loaded, helpers).first()
