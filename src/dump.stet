@@ -26,7 +26,10 @@ pub const magic = "WRN1"
 pub const call_record_size = 12
 const header_size = 32
 const module_size = name_size + 8
-const checksum_size = 4
+pub const checksum_size = 4
+
+// The Wren has no more memory than this to dump.
+pub const max_size = 1 << 32
 
 // The order of the rows gives each fault its number in the header.
 pub table Fault   | description: Str {
@@ -41,6 +44,7 @@ pub table Fault   | description: Str {
 pub table Unreadable | message: Str {
   not_a_dump         | "not a crash dump"
   truncated          | "the dump is cut short"
+  too_large          | "the file is too large to be a dump"
   bad_checksum       | "the dump is damaged or cut short: its checksum is wrong"
   unknown_fault      | "the dump has an unknown kind of fault"
   bad_module_name    | "a module's name is invalid"

@@ -1,11 +1,16 @@
 // Finds the dumps that the command line names, and reads them on all cores.
 
 import cores
+import crc
 import io
 import sha256
 import ./catalog { Arrival, Digest }
 import ./dump { Dump, Unreadable }
 import ./signature { Helper }
+
+// Damage can leave a file of any size, and running out of memory would end the whole run. So a file
+// that's larger than this isn't held in memory until its checksum is known to be right.
+const max_unchecked_size = 1 << 20
 
 pub data Skipped { path: Text, reason: Text }
 
@@ -76,10 +81,30 @@ fn read_arrival(path: Path, helpers: [Helper]) -> Arrival {
 }
 
 pub fn read_dump(path: Path) -> (Dump, Digest) {
+  claim before io.File.read_all(_, max_bytes) {
+    max_bytes <= max_unchecked_size or (last checked_size returned size and max_bytes == size)
+  }
+
   // A stray file in a folder of dumps may be huge, so its first bytes are checked before it's read.
   file = io.open(path)
   if file.read_exact(0, dump.magic.size) != dump.magic.bytes { fail Unreadable.not_a_dump }
 
-  contents = file.read_all()
+  contents = file.read_all(max_unchecked_size) catch io.Error { reason: :too_large, .. } {
+    file.read_all(checked_size(file))
+  }
+
   (dump.decode(contents), sha256.sha256(contents))
+}
+
+// Returns the file's size if its checksum is right, and holds only a piece of it at a time.
+fn checked_size(file: io.File) -> Size {
+  size = file.size()
+  if size > dump.max_size { fail Unreadable.too_large }
+  body_size = Size.of(size - dump.checksum_size) else fail Unreadable.truncated
+
+  var checksum: u32 = 0
+  file.read_with(max_bytes: body_size, piece => { checksum = crc.crc32(checksum, piece) })
+  stored = file.read_exact(body_size, dump.checksum_size) else fail Unreadable.truncated
+  if stored.le32(0) != checksum { fail Unreadable.bad_checksum }
+  size
 }

@@ -28,16 +28,22 @@ for n in $(seq 10); do "$PROGRAM" members "G$n" | grep '^first/' | diff "before-
 for n in $(seq 12); do "$PROGRAM" members "G$n"; done | sort > listed
 ls first/* later-*/* | sort | diff listed -
 
-# A pipe, a dangling link and a huge stray file are reported, and don't hold up the run.
+# A pipe, a dangling link, a huge stray file and dumps that have grown huge are reported, and don't
+# hold up the run.
 mkdir odd
 mkfifo odd/pipe
 ln -s missing odd/link
-truncate -s 50G odd/huge
+cp first/1-000000.dmp odd/grown
+cp first/1-000000.dmp odd/overgrown
+truncate -s 50G odd/huge odd/overgrown
+truncate -s 200M odd/grown
 code=0
 timeout 30 "$PROGRAM" add odd > out 2> err || code=$?
-rm odd/huge
+rm odd/huge odd/grown odd/overgrown
 test "$code" -eq 1
 expect_text out '1,500 dumps in 12 groups'
 expect_text err 'skipped odd/pipe: '
 expect_text err 'skipped odd/link: no such file or folder'
 expect_text err 'skipped odd/huge: not a crash dump'
+expect_text err 'skipped odd/grown: the dump is damaged'
+expect_text err 'skipped odd/overgrown: the file is too large to be a dump'
