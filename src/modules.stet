@@ -82,3 +82,39 @@ pub fn ModuleTable.locate(self, address: u32) -> Frame? {
   if address < module.base { return none }
   Frame { module: module.name, offset: address - module.base }
 }
+
+spec fn is_inside(address: Int, module: Module) -> Bool {
+  module.base <= address < module.base + module.size
+}
+
+// `after` has each module of `before`, with the same name and size, at its place in `bases`.
+pub spec fn is_moved(before: ModuleTable, after: ModuleTable, bases: [u32]) -> Bool {
+  bases.size == before.modules.size
+    and every i, module in before.modules { after.modules.has(Module { ..module, base: bases[i] }) }
+}
+
+// The address has moved as far as its module did. One that was in no module is still in none.
+pub spec fn moves_along(
+  from: u32,
+  before: ModuleTable,
+  to: u32,
+  after: ModuleTable,
+  bases: [u32],
+) -> Bool {
+  if before.modules.find_where(module => is_inside(from, module)) is some(i) {
+    i < bases.size and to - from == bases[i] - before.modules[i].base
+  } else {
+    not after.modules.any(module => is_inside(to, module))
+  }
+}
+
+pub proof fn moving_keeps_frame(
+  from: u32,
+  before: ModuleTable,
+  to: u32,
+  after: ModuleTable,
+  bases: [u32],
+) {
+  require is_moved(before, after, bases), moves_along(from, before, to, after, bases)
+  claim before.locate(from) == after.locate(to)
+}

@@ -73,8 +73,28 @@ pub fn of(crash: Dump, helpers: [Helper]) -> Signature {
   folded
 }
 
+// Two dumps have one signature if the second has the first's modules at other `bases`, in any
+// order, and its calls have moved with their modules.
+pub proof fn ignores_load_addresses(a: Dump, b: Dump, helpers: [Helper], bases: [u32]) {
+  require a.fault == b.fault, a.calls.size == b.calls.size
+  require modules.is_moved(a.loaded, b.loaded, bases)
+  require every i in 0..a.calls.size {
+    modules.moves_along(a.calls[i], a.loaded, b.calls[i], b.loaded, bases)
+  }
+
+  claim of(a, helpers) == of(b, helpers)
+
+  prove every i in 0..a.calls.size {
+    a.loaded.locate(a.calls[i]) == b.loaded.locate(b.calls[i])
+  } by {
+    modules.moving_keeps_frame(a.calls[i], a.loaded, b.calls[i], b.loaded, bases)
+  }
+
+  depends_only_on_frames(a, b, helpers)
+}
+
 // Two dumps have one signature if each call is to the same offset in a module of the same name.
-pub proof fn ignores_load_addresses(a: Dump, b: Dump, helpers: [Helper]) {
+pub proof fn depends_only_on_frames(a: Dump, b: Dump, helpers: [Helper]) {
   require a.fault == b.fault, a.calls.size == b.calls.size
   require every i in 0..a.calls.size { a.loaded.locate(a.calls[i]) == b.loaded.locate(b.calls[i]) }
   claim of(a, helpers) == of(b, helpers)
