@@ -1,6 +1,13 @@
 # Notes
 
 ## Open questions about the spec
+- **Is no recursion at all a depth of recursion?** Here it is, with two exceptions, in which all depths
+  from one up land together but the crash with no recursion may land apart.
+  - The recursion passes through a function that's also running further out. With the outermost call
+    first, `main run job walk run walk` is both `main run job walk` and `main run walk` with one
+    recursion added. It lands with the second. Joining all such pairs would leave nothing of a stack
+    but its two ends.
+  - The function that recurses is a helper, or is in no module, and so is skipped before folding.
 - **Are two files with the same bytes one dump or two?** Here they are one, so that a folder can be
   added again without counting anything twice. The machine stamps each crash with its own id, so two
   real crashes always differ.

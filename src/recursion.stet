@@ -80,6 +80,26 @@ pub proof fn loop_free_ignores_depth(inner: [Frame], cycle: [Frame], outer: [Fra
   }
 }
 
+// A function that calls itself by way of `detour` leaves the same stack as one that never did,
+// unless the detour passes through a function that's also running further out.
+pub proof fn loop_free_ignores_detour(
+  inner: [Frame],
+  function: Frame,
+  detour: [Frame],
+  outer: [Frame],
+) {
+  require every frame in detour { frame == function or not outer.has(frame) }
+  claim loop_free(inner + [function] + detour + [function] + outer)
+    == loop_free(inner + [function] + outer)
+  decreases outer.size
+
+  if outer.last() is some(outermost) {
+    if not (inner + [function]).has(outermost) {
+      loop_free_ignores_detour(inner, function, detour, outer[..outer.find(outermost) else 0])
+    }
+  }
+}
+
 // Calling again any functions that are already running changes nothing. That covers part of a cycle
 // as well as a whole one.
 pub proof fn repeat_free_ignores_depth(inner: [Frame], again: [Frame], outer: [Frame]) {
@@ -91,5 +111,23 @@ pub proof fn repeat_free_ignores_depth(inner: [Frame], again: [Frame], outer: [F
     repeat_free_ignores_depth(inner[1..], again, outer)
   } else if again.size > 0 {
     repeat_free_ignores_depth(inner, again[1..], outer)
+  }
+}
+
+// Neither fold takes anything from a stack that has no recursion.
+pub proof fn folds_only_recursion(stack: [Frame]) {
+  require has_no_repeats(stack)
+  claim loop_free(stack) == stack and repeat_free(stack) == stack
+  decreases stack.size
+
+  if stack.size > 0 {
+    folds_only_recursion(stack[..stack.size - 1])
+    folds_only_recursion(stack[1..])
+  }
+}
+
+pub spec fn has_no_repeats(stack: [Frame]) -> Bool {
+  every j in 0..stack.size {
+    every i in 0..j { stack[i] != stack[j] }
   }
 }

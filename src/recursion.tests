@@ -9,6 +9,13 @@ test "a fault partway around a cycle keeps the way there" {
   expect without_loops(frames(each("xbam", "xbacbam", "xbacbacbam"))) == frames("xbam")
 }
 
+// The stack is both "wgdm" with w calling itself through d, and "wdm" with d calling itself through
+// g and w. It can't land with both, unless those two different stacks land together.
+test "a detour through a function that's running further out is folded at that function" {
+  expect without_loops(frames(each("wdwgdm", "wdwdwgdm"))) == frames("wdm")
+  expect without_loops(frames("wgdm")) == frames("wgdm")
+}
+
 test "an overflow keeps its cycle, wherever in it the stack ran out" {
   expect without_repeats(frames(each("cbacbam", "acbacbam", "bacbacbam"))) == frames("cbam")
 }

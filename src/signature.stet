@@ -137,3 +137,75 @@ pub proof fn ignores_recursion_depth(
   recursion.loop_free_ignores_depth(kept_inner, kept_cycle, kept_outer)
   recursion.repeat_free_ignores_depth(kept_inner, kept_cycle, kept_cycle + kept_outer)
 }
+
+// A crash inside a recursion has the signature of the same crash at no depth at all. `function`
+// called itself by way of `detour`, which may be many turns, and needn't repeat.
+// - It leaves out a `function` that's skipped, and a detour through one that's running further out.
+pub proof fn ignores_recursion(
+  a: Dump,
+  b: Dump,
+  helpers: [Helper],
+  inner: [u32],
+  function: u32,
+  detour: [u32],
+  outer: [u32],
+) {
+  require a.fault == b.fault, a.fault is not :stack_overflow, a.loaded == b.loaded
+  require a.calls == inner + [function] + outer
+  require b.calls == inner + [function] + detour + [function] + outer
+  require telling_frame(function, a.loaded, helpers) is not none
+  require every frame in kept(detour, a.loaded, helpers) {
+    frame == telling_frame(function, a.loaded, helpers)
+      or not kept(outer, a.loaded, helpers).has(frame)
+  }
+
+  claim of(a, helpers) == of(b, helpers)
+
+  spec kept_inner = kept(inner, a.loaded, helpers)
+  spec kept_detour = kept(detour, a.loaded, helpers)
+  spec kept_outer = kept(outer, a.loaded, helpers)
+  if telling_frame(function, a.loaded, helpers) is some(frame) {
+    prove kept([function], a.loaded, helpers) == [frame]
+    prove kept(a.calls, a.loaded, helpers) == kept_inner + [frame] + kept_outer
+    prove kept(b.calls, a.loaded, helpers)
+      == kept_inner + [frame] + kept_detour + [frame] + kept_outer
+    recursion.loop_free_ignores_detour(kept_inner, frame, kept_detour, kept_outer)
+  }
+}
+
+// Two overflows have one signature wherever in their cycle they were cut off. `outer` goes as far
+// as the end of the first turn, and each dump then goes on through those functions in its own way.
+pub proof fn ignores_where_overflow_ended(
+  a: Dump,
+  b: Dump,
+  helpers: [Helper],
+  inner: [u32],
+  a_turns: [u32],
+  b_turns: [u32],
+  outer: [u32],
+) {
+  require a.fault is :stack_overflow, b.fault is :stack_overflow, a.loaded == b.loaded
+  require a.calls == inner + a_turns + outer, b.calls == inner + b_turns + outer
+  require every address in a_turns { outer.has(address) }
+  require every address in b_turns { outer.has(address) }
+  claim of(a, helpers) == of(b, helpers)
+
+  spec kept_inner = kept(inner, a.loaded, helpers)
+  spec kept_outer = kept(outer, a.loaded, helpers)
+  recursion.repeat_free_ignores_depth(kept_inner, kept(a_turns, a.loaded, helpers), kept_outer)
+  recursion.repeat_free_ignores_depth(kept_inner, kept(b_turns, a.loaded, helpers), kept_outer)
+}
+
+// The lemmas above would hold if every dump had one signature. This one says that nothing but
+// recursion is folded away.
+pub proof fn keeps_other_calls(crash: Dump, helpers: [Helper]) {
+  require recursion.has_no_repeats(kept(crash.calls, crash.loaded, helpers))
+  claim of(crash, helpers) == kept(crash.calls, crash.loaded, helpers).first_items(max_frames)
+
+  recursion.folds_only_recursion(kept(crash.calls, crash.loaded, helpers))
+}
+
+// The frames of the calls that aren't skipped.
+spec fn kept(calls: [u32], loaded: ModuleTable, helpers: [Helper]) -> [Frame] {
+  calls.filter_map(address => telling_frame(address, loaded, helpers))
+}
