@@ -3,7 +3,7 @@ import ./fixtures { Letter }
 type Short = List<Letter> where it.size <= 6
 type Long = List<Letter> where it.size <= max_frames
 
-fn between(a: Str, b: Str) -> Int? { within(a.bytes, b.bytes, 10_000) }
+fn cost(a: Str, b: Str) -> Int? { within(a.bytes, b.bytes, 10_000) }
 
 // Tries every way to edit the rest of a, from depth i, into the rest of b, from depth j.
 fn plain_distance(a: [Letter], b: [Letter], i: Int, j: Int) -> Int {
@@ -19,16 +19,16 @@ fn plain_distance(a: [Letter], b: [Letter], i: Int, j: Int) -> Int {
 }
 
 test "the same change costs more the nearer it is to the fault" {
-  expect between("abcd", "abcd") == 0
-  expect between("abcd", "abcx") == 296
-  expect between("abcd", "abxd") == 444
-  expect between("abcd", "axcd") == 667
-  expect between("abcd", "xbcd") == 1000
+  expect cost("abcd", "abcd") == 0
+  expect cost("abcd", "abcx") == 296
+  expect cost("abcd", "abxd") == 444
+  expect cost("abcd", "axcd") == 667
+  expect cost("abcd", "xbcd") == 1000
 }
 
 test "an extra frame costs once, though it shifts all the others" {
-  expect between("abcdef", "abxcdef") == 444
-  expect between("", "ab") == 1667
+  expect cost("abcdef", "abxcdef") == 444
+  expect cost("", "ab") == 1667
 }
 
 test "matches trying every edit" (a: Short, b: Short, limit: u16) {
