@@ -2,7 +2,8 @@
 
 part proofs/distance
 
-import ./signature { max_frames }
+import ./modules { Frame }
+import ./signature { Signature, max_frames }
 
 // Each frame weighs two thirds of the one before it.
 pub const weights: [Int; max_frames] = [
@@ -38,6 +39,18 @@ pub spec fn weight(depth: Int) -> Int {
   claim result >= 0
 
   if 0 <= depth < max_frames { weights[depth] } else { 0 }
+}
+
+// `chosen` is what comparing `wanted` with every stack gives: the position of the closest similar
+// one, the earliest if there's a tie, or none if none is similar.
+pub spec fn is_nearest(stacks: [Signature], wanted: [Frame], chosen: Int?) -> Bool {
+  position = chosen else return every stack in stacks { between(wanted, stack) > max_similar }
+  if not (0 <= position < stacks.size) { return false }
+
+  least = between(wanted, stacks[position])
+  least <= max_similar and every other, stack in stacks {
+    least < between(wanted, stack) or (least == between(wanted, stack) and position <= other)
+  }
 }
 
 // Returns the distance between two stacks, or none if it's more than `limit`.

@@ -78,3 +78,44 @@ proof fn costs_never_fall<T: Exact>(a: [T], b: [T], row: Int, least: Int, i: Int
     }
   }
 }
+
+// The weight of the frames in a[..count] that b lacks.
+pub spec fn lacking<T: Exact>(a: [T], b: [T], count: Int) -> Int {
+  require 0 <= count <= a.size
+
+  range_list(0, count).sum(depth => if b.has(a[depth]) { 0 } else { weight(depth) })
+}
+
+// Each frame that the other stack lacks adds at least its weight to their distance.
+pub proof fn lacking_frames_cost<T: Exact>(a: [T], b: [T], count: Int) {
+  require 0 <= count <= a.size
+  claim lacking(a, b, count) <= between(a, b)
+
+  lacking_within_cost(a, b, a.size, b.size)
+  prove lacking(a, b, count) <= lacking(a, b, a.size)
+}
+
+proof fn lacking_within_cost<T: Exact>(a: [T], b: [T], i: Int, j: Int) {
+  require 0 <= i <= a.size, 0 <= j <= b.size
+  claim lacking(a, b, i) <= edit_cost(a, b, i, j)
+  decreases i + j
+
+  if i > 0 { lacking_within_cost(a, b, i - 1, j) }
+  if j > 0 { lacking_within_cost(a, b, i, j - 1) }
+  if i > 0 and j > 0 { lacking_within_cost(a, b, i - 1, j - 1) }
+}
+
+// The distance depends only on which frames of one stack equal which of the other.
+pub proof fn ignores_names<T: Exact, U: Exact>(a: [T], b: [T], c: [U], d: [U], i: Int, j: Int) {
+  require a.size == c.size, b.size == d.size, 0 <= i <= a.size, 0 <= j <= b.size
+  require every k in 0..a.size {
+    every l in 0..b.size { (a[k] == b[l]) == (c[k] == d[l]) }
+  }
+
+  claim edit_cost(a, b, i, j) == edit_cost(c, d, i, j)
+  decreases i + j
+
+  if i > 0 { ignores_names(a, b, c, d, i - 1, j) }
+  if j > 0 { ignores_names(a, b, c, d, i, j - 1) }
+  if i > 0 and j > 0 { ignores_names(a, b, c, d, i - 1, j - 1) }
+}
