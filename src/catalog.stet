@@ -4,6 +4,7 @@
 // decided once, when it's first seen. Nothing is ever decided again, so the catalog only grows.
 
 import bytes { Bytes }
+import ./distance { between, max_similar }
 import ./dump { Fault }
 import ./index { Index }
 import ./signature { Helper, Signature }
@@ -25,11 +26,14 @@ pub type Catalog {
   pub readonly members: Map<Digest, Member> = Map(),
   pub readonly first_new_group: Size = 0,
 }
-  // Each member has one signature, and each signature has one group, which exists.
+  // Each member has one signature, and each signature has one group, which exists. A founder is in
+  // the group that it started.
   claim every _, member in @members { member.stack < @stacks.size }
   claim every _, group in @stacks { group < @founders.size }
+  claim every group, founder in @founders { @stacks.get(founder) == group }
   claim @first_new_group <= @founders.size
   claim every method { keeps(old self, self) }
+  claim every method { places_well(old self, self) }
 
 pub Catalog is Bytes { is_saved = true }
 
@@ -46,6 +50,44 @@ spec fn keeps(before: Catalog, after: Catalog) -> Bool {
     and every digest, member in before.members { after.members.get(digest) == member }
 }
 
+// Each new signature is well placed, and each one that was still is. That isn't a claim on the
+// type, which would be tested on every pair whenever a catalog was read.
+spec fn places_well(before: Catalog, after: Catalog) -> Bool {
+  every position in 0..after.stacks.size {
+    if position >= before.stacks.size or is_well_placed(before.founders, before.stacks, position) {
+      is_well_placed(after.founders, after.stacks, position)
+    }
+  }
+}
+
+// Of the groups that were there when it came, the signature at this position joined the closest
+// similar one, and the oldest if there was a tie. It founded a group only if none was similar.
+spec fn is_well_placed(founders: [Signature], stacks: Map<Signature, Size>, position: Int) -> Bool {
+  require 0 <= position < stacks.size
+
+  (signature, group) = (stacks.key_at(position), stacks.value_at(position))
+  founder = founders.get(group) else return false
+  if founder == signature {
+    return every other in founders {
+      if came_before(stacks, other, position) { between(signature, other) > max_similar }
+    }
+  }
+
+  least = between(signature, founder)
+  came_before(stacks, founder, position)
+    and least <= max_similar
+    and every other_group, other in founders {
+      if came_before(stacks, other, position) {
+        least < between(signature, other)
+          or (least == between(signature, other) and group <= other_group)
+      }
+    }
+}
+
+spec fn came_before(stacks: Map<Signature, Size>, signature: Signature, position: Int) -> Bool {
+  stacks.position(signature) is some(at) and at < position
+}
+
 pub fn Catalog.new(take helpers: List<Helper>) -> Catalog { Catalog { helpers } }
 
 pub fn Catalog.group_of(self, digest: Digest) -> Size? {
@@ -60,6 +102,15 @@ pub fn Catalog.add(edit self, arrivals: [Arrival]) {
 
   claim every digest, _ in old @members { @group_of(digest) == (old self).group_of(digest) }
 
+  // A signature is never put with a founder that's unlike it, or that crashed in another function.
+  claim every position in old @stacks.size..@stacks.size {
+    spec founder = @founders[@stacks.value_at(position)]
+    between(@stacks.key_at(position), founder) <= max_similar
+      and @stacks.key_at(position).first() == founder.first()
+  } by {
+    is_like_its_founder(@founders, @stacks, position)
+  }
+
   // Nothing else is added, and a dump is filed under its own signature.
   claim every digest, member in @members {
     (old @members).has(digest) or any arrival in arrivals {
@@ -67,16 +118,30 @@ pub fn Catalog.add(edit self, arrivals: [Arrival]) {
     }
   }
 
+  claim every position in old @stacks.size..@stacks.size {
+    any arrival in arrivals { arrival.signature == @stacks.key_at(position) }
+  }
+
   commonest = @commonest_first(arrivals)
   if not commonest.is_empty() { @first_new_group = @founders.size }
 
   var index = Index()
-  for founder in @founders { index.add(founder) }
+  for group, founder in @founders {
+    invariant index.added == @founders[..group]
+
+    index.add(founder)
+  }
 
   // The commonest form of a crash makes the best founder, so it gets the first chance to be one.
-  for signature in commonest { _ = @place(signature, edit index) }
+  for signature in commonest {
+    invariant index.added == @founders and places_well(old self, self)
+
+    _ = @place(signature, edit index)
+  }
 
   for arrival in arrivals {
+    invariant index.added == @founders and places_well(old self, self)
+
     if @members.has(arrival.digest) { continue }
     stack = @place(arrival.signature, edit index)
     @members[arrival.digest] = Member { path: arrival.path, fault: arrival.fault, stack }
@@ -86,6 +151,10 @@ pub fn Catalog.add(edit self, arrivals: [Arrival]) {
 // Returns the signatures of the dumps that aren't in the catalog yet. Ties go by the signatures
 // themselves, so that the groups don't depend on the names or the order of the files.
 fn Catalog.commonest_first(self, arrivals: [Arrival]) -> List<Signature> {
+  claim every signature in result {
+    any arrival in arrivals { arrival.signature == signature }
+  }
+
   var seen = Set<Digest>(), counts = Map<Signature, Int>()
   for arrival in arrivals {
     if @members.has(arrival.digest) or seen.has(arrival.digest) { continue }
@@ -101,7 +170,9 @@ fn Catalog.commonest_first(self, arrivals: [Arrival]) -> List<Signature> {
 // Gives a signature a group unless it has one, and returns its position in `stacks`.
 fn Catalog.place(edit self, signature: Signature, edit founder_index: Index) -> Size {
   require founder_index.size() == @founders.size
+  proved require founder_index.added == @founders
   claim founder_index.size() == @founders.size
+  claim founder_index.added == @founders
   claim result < @stacks.size and @stacks.key_at(result) == signature
   claim identical(@members, old @members)
 
@@ -115,4 +186,15 @@ fn Catalog.place(edit self, signature: Signature, edit founder_index: Index) -> 
 
   @stacks[signature] = group
   @stacks.size - 1
+}
+
+proof fn is_like_its_founder(founders: [Signature], stacks: Map<Signature, Size>, position: Int) {
+  require 0 <= position < stacks.size, is_well_placed(founders, stacks, position)
+  claim between(stacks.key_at(position), founders[stacks.value_at(position)]) <= max_similar
+  claim stacks.key_at(position).first() == founders[stacks.value_at(position)].first()
+
+  spec signature = stacks.key_at(position)
+  spec founder = founders[stacks.value_at(position)]
+  distance.same_stack_is_nearest(signature)
+  if signature.first() != founder.first() { distance.other_faults_are_far(signature, founder) }
 }

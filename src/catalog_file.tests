@@ -36,3 +36,22 @@ test "a catalog that is cut short or has a flipped bit is refused" {
     expect decode(file[..at]) fails problem and problem == expected
   }
 }
+
+// The first release wrote this, from two batches of samples.
+const first_release: [u8] = embed "golden/first.catalog"
+
+test "a catalog from the first release still has its groups" {
+  sorted = decode(first_release)
+  expect sorted.helpers == [Helper { module: module_name("mylog"), offset: none }]
+  expect sorted.founders.size == 2 and sorted.first_new_group == 2
+  expect sorted.members.values().map(member => (member.path, sorted.stacks.value_at(member.stack)))
+    == [
+      ("a/1-000000.dmp", 1),
+      ("a/1-000001.dmp", 0),
+      ("a/1-000002.dmp", 0),
+      ("a/1-000003.dmp", 0),
+      ("b/2-000000.dmp", 0),
+      ("b/2-000001.dmp", 1),
+      ("b/2-000002.dmp", 0),
+    ]
+}
