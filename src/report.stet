@@ -25,13 +25,57 @@ pub GroupName is Shown, FromText {
 // The typical dump is the first that was added with the group's commonest signature.
 data Summary { group: Size, dumps: Int, typical: Member }
 
+spec fn group_of(sorted: Catalog, member: Member) -> Int {
+  if member.stack < sorted.stacks.size { sorted.stacks.value_at(member.stack) } else { -1 }
+}
+
+spec fn count_in(sorted: Catalog, members: [Member], group: Int) -> Int {
+  members.count(member => group_of(sorted, member) == group)
+}
+
+spec fn is_member(sorted: Catalog, member: Member, group: Int) -> Bool {
+  sorted.members.values().has(member) and group_of(sorted, member) == group
+}
+
+spec fn ranks_above(a: Summary, b: Summary) -> Bool {
+  a.dumps > b.dumps or (a.dumps == b.dumps and a.group < b.group)
+}
+
 // Returns the largest group first, and the oldest first among equals.
 fn ranked(sorted: Catalog) -> List<Summary> {
+  // Each dump is counted once, under its own group.
+  claim result.sum(summary => summary.dumps) == sorted.members.size
+  claim every _, member in sorted.members {
+    any summary in result { summary.group == group_of(sorted, member) }
+  }
+
+  claim every summary in result {
+    summary.dumps == count_in(sorted, sorted.members.values(), summary.group)
+      and is_member(sorted, summary.typical, summary.group)
+  }
+
+  // No group is listed twice, or out of order.
+  claim every j in 0..result.size {
+    every i in 0..j {
+      result[i].group != result[j].group and ranks_above(result[i], result[j])
+    }
+  }
+
   var stack_counts = List.filled(sorted.stacks.size, 0)
   for _, member in sorted.members { stack_counts[member.stack] += 1 }
 
   var by_group = Map<Size, Summary>()
   for _, member in sorted.members {
+    spec done = sorted.members.values()[..sorted.members.size - _rest.size()]
+
+    invariant by_group.values().sum(summary => summary.dumps) == done.size
+    invariant every earlier in done { by_group.has(sorted.stacks.value_at(earlier.stack)) }
+    invariant every key, summary in by_group {
+      summary.group == key
+        and summary.dumps == count_in(sorted, done, key)
+        and is_member(sorted, summary.typical, key)
+    }
+
     group = sorted.stacks.value_at(member.stack)
     edit summary =
       by_group.get_or_insert_by(group, () => Summary { group, dumps: 0, typical: member })
@@ -70,6 +114,13 @@ pub fn ranking(sorted: Catalog, top: Size?) -> Text {
 
 // Lists a group's dumps, one path on each line.
 pub fn members(sorted: Catalog, name: GroupName) -> Text {
+  claim result.bytes
+    == sorted.members.values().flat_map(member => if group_of(sorted, member) == name.group {
+      "{printable(member.path)}\n".bytes
+    } else {
+      []
+    })
+
   var out = ""
   for _, member in sorted.members {
     if sorted.stacks.value_at(member.stack) == name.group { out.add("{printable(member.path)}\n") }

@@ -1,6 +1,6 @@
 import sha256
 import ./catalog { Arrival }
-import ./fixtures { frames }
+import ./fixtures { Letter, frames, generated_frames }
 import ./modules { ModuleTable }
 
 // Each dump is a path and a stack.
@@ -38,6 +38,51 @@ test "groups are ranked by size, with a typical dump each and the new ones flagg
        stack:   no usable frames
 
     """
+}
+
+type Letters = List<Letter> where it.size <= 4
+type Top = Size where it <= 4
+
+// The claims stop at `ranked`, so this checks what's printed of it, against what `members` lists.
+test "the printed ranking agrees with the lists of members" (
+  batches: List<List<Letters>>,
+  top: Top?,
+) {
+  var sorted = Catalog([]), stacks = List<List<Frame>>(), old_groups = 0
+  for batch in batches {
+    if not batch.is_empty() { old_groups = sorted.founders.size }
+    var arrivals = List<Arrival>()
+    for letters in batch {
+      (path, stack) = ("{stacks.size}", generated_frames(letters))
+      arrivals.push(Arrival { digest: sha256.sha256(path), path, fault: :abort, signature: stack })
+      stacks.push(stack)
+    }
+
+    sorted.add(arrivals)
+  }
+
+  // A dump's path is its position in `stacks`.
+  lists = List.filled_by(sorted.founders.size, group => {
+    members(sorted, GroupName { group }).lines().map(path => path.to_int() else panic("a number"))
+  })
+
+  expect lists.join([]).sorted() == List.filled_by(stacks.size, id => id)
+
+  heading = "{stacks.size.with_noun("dump", "dumps")} in {lists.size.with_noun("group", "groups")}"
+  var expected: List<Text> = ["{heading}, {lists.size - old_groups} new"]
+  for rank, group in List.filled_by(lists.size, i => i).sorted_by(i => -lists[i].size) {
+    if top is some(most) and rank >= most and group < old_groups { continue }
+    count = lists[group].size
+    share = (F64(100 * count) / F64(stacks.size)).to_fixed(1)
+    flag = if group < old_groups { "" } else { "  NEW" }
+    commonest_first = lists[group].sorted_by(id => -stacks.count(stack => stack == stacks[id]))
+    expected.push("{rank + 1}. G{group + 1}  {count.with_noun("dump", "dumps")} ({share}%){flag}")
+    expected.push("   typical: {commonest_first[0]} (abort)")
+  }
+
+  printed = ranking(sorted, top.map(most => Size(most)))
+  expect printed.lines().filter(line => line != "" and not line.contains("stack:")).join("\n")
+    == expected.join("\n")
 }
 
 test "a short list still has every new group" {
