@@ -1,6 +1,7 @@
 import sha256
 import ./catalog { Arrival }
 import ./fixtures { Letter, generated_frames, module_name }
+import ./modules { ModuleName }
 import ./signature { Helper }
 
 type Letters = List<Letter> where it.size <= 5
@@ -24,6 +25,17 @@ test "a catalog reads back as it was written, in the same order" (stacks: List<L
   expect read_back == sorted
   expect read_back.stacks.keys() == sorted.stacks.keys()
   expect read_back.members.keys() == sorted.members.keys()
+}
+
+// Helpers are saved as text, and one that didn't read back would lose the whole catalog.
+test "a helper reads back, whatever its name is made of" (offset: u32?) {
+  for byte in 0..256 {
+    for size in [1, modules.name_size] {
+      module = ModuleName.parse(List.filled(size, u8(byte))) else continue
+      helpers = [Helper { module, offset }]
+      expect decode(encode(Catalog(helpers))).helpers == helpers
+    }
+  }
 }
 
 test "a catalog that is cut short or has a flipped bit is refused" {

@@ -53,6 +53,9 @@ const exit_ok: u8 = 0
 const exit_some_skipped: u8 = 1
 const exit_failed: u8 = 2
 
+// No command but `add` and `sample` changes a file, and `add` only by a locked update.
+claim never uses files except [files.read, add_to_saved, write_samples]
+
 data Refusal { message: Text }
 
 fn main() -> u8 {
@@ -101,6 +104,9 @@ data OtherHelpers {}
 
 // Other runs wait their turn, and the file is replaced whole or not at all.
 fn add_to_saved(arrivals: [Arrival], helpers: [Helper], catalog_path: Path) -> Catalog {
+  claim never uses files except [io.update]
+  claim io.update.calls.size <= 1
+
   var sorted = Catalog(helpers)
   io.update(catalog_path, saved => {
     sorted = if saved is some(file) { catalog_file.decode(file) } else { Catalog(helpers) }
