@@ -45,5 +45,6 @@
 - Every file below a folder is tried, whatever its name, except the catalog. Links to folders, links
   that leave the folder and pipes are reported as skipped.
 - A file of more than 4 GiB is skipped, since the machine has no more memory than that to dump.
-- A dump that the disk fails to read is skipped like a damaged one, and a later `add` can pick it up.
+- A dump or a folder that the disk fails to look up or read is skipped like a damaged one, and a later
+  `add` can pick it up. So is a file that's removed while its folder is being read.
 - A catalog that's damaged, or a file that isn't one, is never overwritten.

@@ -49,6 +49,13 @@ test "a catalog that is cut short or has a flipped bit is refused" {
   }
 }
 
+test "a catalog whose checksum is right, but whose contents aren't, is refused" {
+  var file = encode(catalog_of([['a']]))
+  file.truncate(file.size - 5)
+  file.put_le32(crc.crc32(0, file[heading.size..]))
+  expect decode(file) fails :damaged
+}
+
 // The first release wrote this, from two batches of samples.
 const first_release: [u8] = embed "golden/first.catalog"
 

@@ -17,6 +17,9 @@ pub data Skipped { path: Text, reason: Text }
 // Every file that was found is in one of the two lists.
 pub data Batch { arrivals: List<Arrival> = [], skipped: List<Skipped> = [] }
 
+// `below` is its path from the place that the command line named.
+data Found { below: Text, path: Path, stat: io.Stat }
+
 type Outcome = arrived(Arrival) | skipped(Skipped)
 
 // Reads each file, and all that's below each folder, apart from the one file `except`. A file that
@@ -29,8 +32,8 @@ pub fn read_batch(places: [Path], helpers: [Helper], except: io.Stat?) -> Batch 
       continue
     }
 
-    for (path, stat) in found {
-      if not (except is some(other) and stat.is_same_file(other)) { files.push(path) }
+    for file in found {
+      if not (except is some(other) and file.stat.is_same_file(other)) { files.push(file.path) }
     }
   }
 
@@ -44,19 +47,53 @@ pub fn read_batch(places: [Path], helpers: [Helper], except: io.Stat?) -> Batch 
   batch
 }
 
-fn find_files(place: Path, edit skipped: List<Skipped>) -> List<(Path, io.Stat)> {
+// Returns the files in order of their paths. This doesn't use io.walk, which gives up on a whole
+// folder for one entry that can't be looked up, and says nothing of one that a damaged disk lists
+// but can't find.
+fn find_files(place: Path, edit skipped: List<Skipped>) -> List<Found> {
   stat = io.stat(place) else fail io.error(place, :missing)
-  if stat.kind is not :folder { return [(place, stat)] }
+  if stat.kind is not :folder { return [Found { below: "", path: place, stat }] }
 
-  entries = io.walk(place, _ => true, on_failure: (below, e) => {
-    skipped.push(Skipped { path: "{place.display()}/{below}", reason: "{e.reason}" })
-  })
+  top = io.Folder.open_to_read(place)
+  var files = List<Found>(), folders = List<Found>()
+  look_through(top, place, "", edit files, edit folders, edit skipped)
+  while folders.pop() is some(next) {
+    look_through(
+      top.subfolder(next.below),
+      place,
+      "{next.below}/",
+      edit files,
+      edit folders,
+      edit skipped,
+    ) catch e {
+      skipped.push(Skipped { path: next.path.display(), reason: "{e.reason}" })
+    }
+  }
 
-  entries.filter_map(entry => if entry.stat.kind is :folder {
-    none
-  } else {
-    (entry.path, entry.stat)
-  })
+  files.sort_by(file => file.below[..])
+  files
+}
+
+// Adds each entry of the folder, which is at `prefix` below `place`, to one of the three lists.
+fn look_through(
+  folder: io.Folder,
+  place: Path,
+  prefix: Str,
+  edit files: List<Found>,
+  edit folders: List<Found>,
+  edit skipped: List<Skipped>,
+) {
+  for name in folder.list_names() {
+    below = "{prefix}{name}"
+    path = place.inside(below) else fail folder.error(name, :invalid)
+    stat = (folder.stat(name) else fail folder.error(name, :missing)) catch e {
+      skipped.push(Skipped { path: path.display(), reason: "{e.reason}" })
+      continue
+    }
+
+    edit list = if stat.kind is :folder { folders } else { files }
+    list.push(Found { below, path, stat })
+  }
 }
 
 fn read_outcome(path: Path, helpers: [Helper]) -> Outcome {

@@ -21,4 +21,5 @@ test "a dump reads the same on both sides of the size at which it's checked firs
   file[file.size - 5] ^= 1
   Fs.files["damaged"] = file
   expect read_dump("damaged") fails Unreadable.bad_checksum
+  expect checked_size(io.open("damaged")) fails Unreadable.bad_checksum
 }

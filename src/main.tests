@@ -118,6 +118,26 @@ test "files that can't be read are named, and the rest are sorted" with scenario
   })
 }
 
+test "an entry that can't be looked up is named, and dumps are found at any depth beside it"
+    with scenarios {
+  with_tool(() => {
+    write_file("monday/a/b/c/d/7", dump_of("qm"))
+    scenarios.main_host().edit_disk(disk => { disk.denied = ["monday/late"] })
+    result = run_command("add monday")
+    expect result.exit_code == 1 and heading(result) == "3 dumps in 3 groups, 3 new"
+    expect result.stderr == "dumpsort: skipped monday/late: access is denied\n"
+  })
+}
+
+test "a folder's dumps are added in order of their paths" with scenarios {
+  with_tool(() => {
+    paths = ["d/a-/1", "d/a.2", "d/a/3", "d/a/b/4", "d/a0", "d/b/6"]
+    for id, path in paths { write_file(path, dump_of("xam", id: u64(id))) }
+    expect run_command("add d").exit_code == 0
+    expect run_command("members G1").stdout.lines() == paths
+  })
+}
+
 test "the catalog may be in the folder of dumps" with scenarios {
   with_tool(() => {
     for _ in 0..2 {
@@ -137,6 +157,9 @@ test "a file that isn't a sound catalog is never replaced" with scenarios {
     write_file("cut", "dumpsort catalog\n")
     expect run_command("add monday --catalog cut")
       == CommandResult { exit_code: 2, stderr: "dumpsort: cut: the catalog is damaged\n" }
+    expect run_command("show monday/1 --catalog cut")
+      == CommandResult { exit_code: 2, stderr: "dumpsort: cut: the catalog is damaged\n" }
+    expect read_file("cut") == "dumpsort catalog\n"
   })
 }
 
@@ -150,6 +173,21 @@ test "a catalog remembers its helpers, and refuses others" with scenarios {
       exit_code: 2,
       stderr: "dumpsort: a catalog keeps the helpers that it was started with: app+0x6c, mylog\n",
     }
+  })
+}
+
+test "each of a catalog's helpers is skipped, by add and by show, and none can be added"
+    with scenarios {
+  with_tool(() => {
+    write_file("logged", dump_of("klxam"))
+    expect run_command("add monday --helper app+0x6b --helper app+0x6c").stdout == after_monday
+    expect heading(run_command("add logged")) == "4 dumps in 2 groups, 0 new"
+    expect run_command("show logged").stdout.contains("signature: app+0x78 < app+0x61 < app+0x6d\n")
+    expect run_command("add tuesday --helper app+0x6b --helper app+0x6c --helper mylog")
+      == CommandResult {
+        exit_code: 2,
+        stderr: "dumpsort: a catalog keeps the helpers that it was started with: app+0x6b, app+0x6c\n",
+      }
   })
 }
 
@@ -239,6 +277,22 @@ test "whatever fails in a batch, no member moves and no dump is dropped in silen
     }
 
     expect run_command("add tuesday").exit_code == 0 and saved_groups().size == 6
+  })
+}
+
+test "whatever fails below a folder, no dump is dropped in silence" with scenarios {
+  with_tool(() => {
+    expect run_command("add tuesday").exit_code == 0
+    var result = CommandResult {}
+    simulate(() => { result = run_command("add monday") })
+
+    if not saved_groups().has("monday/late/3") {
+      expect result.exit_code != 0
+      if result.exit_code == 1 {
+        places = ["monday", "monday/late", "monday/late/3"]
+        expect places.any(place => result.stderr.contains("skipped {place}:"))
+      }
+    }
   })
 }
 

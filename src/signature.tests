@@ -28,6 +28,12 @@ test "the machine's helpers and code in no module are skipped, wherever they are
   expect of(crash_of([abort, nowhere]), []).is_empty()
 }
 
+test "each of the machine's modules for reporting errors is a helper" {
+  module = module_name(each("libabort", "libassert", "libpanic"))
+  expect is_helper(Frame { module, offset: 0x40 }, [])
+  expect not is_helper(Frame { module: module_name("libc"), offset: 0x40 }, [])
+}
+
 test "a user's helper is one function or a whole module" {
   crash = crash_of([log] + in_app("xam"))
   expect of(crash, []).size == 4
