@@ -61,11 +61,7 @@ pub fn within<T: Equal>(a: [T], b: [T], limit: Int) -> Int? {
 
   // costs[j] is the distance from the part of a that's done to b[..j].
   var costs = [0; max_frames + 1]
-  for j in 0..b.size {
-    invariant every k in 0..j + 1 { costs[k] == edit_cost(a, b, 0, k) }
-
-    costs[j + 1] = costs[j] + weights[j]
-  }
+  for j in 0..b.size { costs[j + 1] = costs[j] + weights[j] }
 
   for i in 0..a.size {
     invariant every k in 0..b.size + 1 { costs[k] == edit_cost(a, b, i, k) }
@@ -76,10 +72,8 @@ pub fn within<T: Equal>(a: [T], b: [T], limit: Int) -> Int? {
     for j in 0..b.size {
       invariant diagonal == edit_cost(a, b, i, j)
       invariant every k in 0..j + 1 { costs[k] == edit_cost(a, b, i + 1, k) }
-      invariant every k in j + 1..b.size + 1 { costs[k] == edit_cost(a, b, i, k) }
       invariant every k in 0..j + 1 { cheapest <= edit_cost(a, b, i + 1, k) }
 
-      proof nearer_weighs_more(i, j)
       replaced = diagonal + if a[i] == b[j] { 0 } else { weights[min(i, j)] }
       diagonal = costs[j + 1]
       costs[j + 1] = min(replaced, min(diagonal + weights[i], costs[j] + weights[j]))

@@ -63,10 +63,6 @@ pub fn Index.add(edit self, stack: Signature) {
 
   var numbered = Numbered { size: stack.size }
   for depth, frame in stack {
-    invariant numbered.size == stack.size
-    invariant is_numbering(@numbers, @holders.size)
-    invariant every position, other in @stacks { spells(@numbers, other, @added[position]) }
-    invariant every position, other in @stacks { is_listed(@holders, other, other.size, position) }
     invariant every k in 0..depth { @numbers.get(stack[k]) == numbered.frames[k] }
     invariant is_listed(@holders, numbered, depth, @stacks.size)
 
@@ -87,11 +83,7 @@ pub fn Index.nearest(self, stack: Signature) -> Size? {
   claim if not (stack.is_empty() and @added.has(stack)) { is_nearest(@added, stack, result) }
 
   var numbers = [unseen; max_frames]
-  for depth, frame in stack {
-    invariant every k in 0..depth { numbers[k] == (@numbers.get(stack[k]) else unseen) }
-
-    numbers[depth] = @numbers.get(frame) else unseen
-  }
+  for depth, frame in stack { numbers[depth] = @numbers.get(frame) else unseen }
 
   wanted = numbers[..stack.size]
   proof numbering_keeps_distances(self, stack, wanted)
@@ -99,11 +91,10 @@ pub fn Index.nearest(self, stack: Signature) -> Size? {
   var best: Size? = none, best_distance = max_similar
   rare = @rare_depths(wanted)
   for step, depth in rare {
+    // The best so far is similar, and no stack that has been looked at is better.
     invariant is_best(@added, stack, best, best_distance)
-    invariant beats_holders(self, stack, wanted, rare[..step], best, best_distance)
 
     for at, position in @holders[wanted[depth]] {
-      invariant is_best(@added, stack, best, best_distance)
       invariant beats_holders(self, stack, wanted, rare[..step], best, best_distance)
       invariant beats(@added, stack, @holders[wanted[depth]][..at], best, best_distance)
 
@@ -161,8 +152,6 @@ fn Index.rare_depths(self, wanted: [FrameNumber]) -> List<Int> {
   proof first_frame_outweighs(depths)
   var count = 0, total = 0
   while count < depths.size and total <= max_similar {
-    invariant 0 <= count <= depths.size and total == depths[..count].sum(depth => weight(depth))
-
     total += weights[depths[count]]
     count += 1
   }

@@ -17,7 +17,7 @@ pub proof fn same_top_is_similar<T: Exact>(a: [T], b: [T]) {
 
   spec same = min(a.size, 3)
   at_most_the_rest(a, b, same, a.size, b.size)
-  prove every n in 0..max_frames + 1 { weight_of(3, n) <= max_similar } by { cases n }
+  prove every n in 0..max_frames + 1 { weight_of(3, n) <= max_similar }
 }
 
 pub proof fn same_stack_is_nearest<T: Exact>(a: [T]) {
@@ -58,11 +58,6 @@ spec fn weight_of(from: Int, to: Int) -> Int {
   if to <= from { 0 } else { weight_of(from, to - 1) + weight(to - 1) }
 }
 
-proof fn nearer_weighs_more(i: Int, j: Int) {
-  require 0 <= i < max_frames, 0 <= j < max_frames
-  claim weight(min(i, j)) == max(weight(i), weight(j))
-}
-
 // No cost in a later row of the table is below the `least` of this one.
 proof fn costs_never_fall<T: Exact>(a: [T], b: [T], row: Int, least: Int, i: Int, j: Int) {
   require 0 <= row <= i <= a.size, 0 <= j <= b.size
@@ -92,7 +87,6 @@ pub proof fn lacking_frames_cost<T: Exact>(a: [T], b: [T], count: Int) {
   claim lacking(a, b, count) <= between(a, b)
 
   lacking_within_cost(a, b, a.size, b.size)
-  prove lacking(a, b, count) <= lacking(a, b, a.size)
 }
 
 proof fn lacking_within_cost<T: Exact>(a: [T], b: [T], i: Int, j: Int) {

@@ -60,8 +60,6 @@ spec fn are_different(depths: [Int]) -> Bool {
 proof fn first_frame_outweighs(depths: [Int]) {
   require depths.is_empty() or depths.has(0)
   claim depths.is_empty() or depths.sum(depth => weight(depth)) > max_similar
-
-  if depths.find(0) is some(at) { sum_without(depths, at, depth => weight(depth)) }
 }
 
 // Every stack is as far from `wanted` by its numbers as it is from `stack` by its frames.
@@ -109,8 +107,6 @@ proof fn rare_frames_suffice(
   if stack.is_empty() {
     prove every other in index.added {
       if other != stack { between(stack, other) > max_similar }
-    } by {
-      distance.other_faults_are_far(stack, other)
     }
   } else {
     prove every position, other in index.added {
@@ -143,12 +139,9 @@ proof fn lacking_adds_up(a: [FrameNumber], b: [FrameNumber], depths: [Int], coun
 
   if count > 0 {
     if depths.find(count - 1) is some(at) {
-      sum_without(depths, at, depth => weight(depth))
       lacking_adds_up(a, b, depths.without(at), count - 1)
     } else {
       lacking_adds_up(a, b, depths, count - 1)
     }
-  } else {
-    prove depths.first() is none
   }
 }

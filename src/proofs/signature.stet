@@ -13,6 +13,7 @@ pub proof fn ignores_load_addresses(a: Dump, b: Dump, helpers: [Helper], bases: 
 
   claim of(a, helpers) == of(b, helpers)
 
+  // Each call's offset in its module is the same, since the two moved by the same amount.
   prove every i in 0..a.calls.size {
     a.loaded.locate(a.calls[i]) == b.loaded.locate(b.calls[i])
   } by {
