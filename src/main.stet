@@ -53,7 +53,7 @@ const exit_ok: u8 = 0
 const exit_some_skipped: u8 = 1
 const exit_failed: u8 = 2
 
-// No command but `add` and `sample` changes a file, and `add` only by a locked update.
+// No other code changes a file, so none can save the catalog without taking turns with other runs.
 claim never uses files except [files.read, add_to_saved, write_samples]
 
 data Refusal { message: Text }
