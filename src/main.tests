@@ -1,5 +1,6 @@
 // These tests run the real main on a simulated machine.
 
+import sim
 import server/scenarios {
   CommandResult, check_all_or_nothing, check_concurrent, read_file, read_file_bytes, run_command,
   write_file,
@@ -126,6 +127,34 @@ test "an entry that can't be looked up is named, and dumps are found at any dept
     result = run_command("add monday")
     expect result.exit_code == 1 and heading(result) == "3 dumps in 3 groups, 3 new"
     expect result.stderr == "dumpsort: skipped monday/late: access is denied\n"
+  })
+}
+
+// More file operations than any command here makes.
+const max_operations = 90
+
+// Runs the command once for each of its file operations, and does `meanwhile` just before that one.
+fn run_interrupted(arguments: Str, meanwhile: concurrent fn()) -> CommandResult {
+  operation = each(1..=max_operations)
+  (result, interruption) =
+    sim.pause_at_file_operation(operation, 1m, () => run_command(arguments), _ => meanwhile())
+  if operation == max_operations { expect interruption is none }
+  result
+}
+
+fn remove_files(place: Str) {
+  scenarios.main_host().edit_disk(disk => {
+    disk.files.retain((path, _) => path != place and not path.starts_with("{place}/"))
+    disk.folders.retain((path, _) => path != place and not path.starts_with("{place}/"))
+  })
+}
+
+test "an upload that's removed during an add doesn't keep its folder from being sorted"
+    with scenarios {
+  with_tool(() => {
+    write_file("monday/upload.tmp", "")
+    expect run_interrupted("add monday", () => remove_files("monday/upload.tmp")).stdout
+      == after_monday
   })
 }
 
