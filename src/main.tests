@@ -142,10 +142,12 @@ fn run_interrupted(arguments: Str, meanwhile: concurrent fn()) -> CommandResult 
   result
 }
 
+fn is_at_or_below(path: Str, place: Str) -> Bool { path == place or path.starts_with("{place}/") }
+
 fn remove_files(place: Str) {
   scenarios.main_host().edit_disk(disk => {
-    disk.files.retain((path, _) => path != place and not path.starts_with("{place}/"))
-    disk.folders.retain((path, _) => path != place and not path.starts_with("{place}/"))
+    disk.files.retain((path, _) => not is_at_or_below(path, place))
+    disk.folders.retain((path, _) => not is_at_or_below(path, place))
   })
 }
 
@@ -155,6 +157,37 @@ test "an upload that's removed during an add doesn't keep its folder from being 
     write_file("monday/upload.tmp", "")
     expect run_interrupted("add monday", () => remove_files("monday/upload.tmp")).stdout
       == after_monday
+  })
+}
+
+type Change = removed | made_a_file | made_a_folder
+
+test "whatever happens to an entry during an add, the rest are sorted and only it is blamed"
+    with scenarios {
+  entry = each("monday/1", "monday/late", "monday/late/3", "monday/late/deep")
+  change = each(Change.all)
+  with_tool(() => {
+    write_file("monday/late/deep/7", dump_of("qm"))
+    write_file("monday/late/last", dump_of("rm"))
+    result = run_interrupted("add monday", () => {
+      remove_files(entry)
+      match change {
+        :removed => {}
+        :made_a_file => write_file(entry, "")
+        :made_a_folder => write_file("{entry}/part", "")
+      }
+    })
+
+    groups = saved_groups()
+    for name in ["1", "2", "late/3", "late/deep/7", "late/last"] {
+      expect groups.has("monday/{name}") or is_at_or_below("monday/{name}", entry)
+    }
+
+    for line in result.stderr.lines() {
+      expect is_at_or_below(line.trim_prefix("dumpsort: skipped ").cut(':').0, entry)
+    }
+
+    expect result.exit_code == if result.stderr.is_empty() { 0 } else { 1 }
   })
 }
 
