@@ -85,8 +85,8 @@ fn look_through(
 ) {
   for name in folder.list_names() {
     below = "{prefix}{name}"
-    path = place.inside(below) else fail folder.error(name, :invalid)
-    stat = (folder.stat(name) else fail folder.error(name, :missing)) catch e {
+    path = place.inside(below) else panic("a listing's names are valid")
+    stat = look_up(folder, name) catch e {
       skipped.push(Skipped { path: path.display(), reason: "{e.reason}" })
       continue
     }
@@ -94,6 +94,10 @@ fn look_through(
     edit list = if stat.kind is :folder { folders } else { files }
     list.push(Found { below, path, stat })
   }
+}
+
+fn look_up(folder: io.Folder, name: Str) -> io.Stat {
+  folder.stat(name) else fail folder.error(name, :missing)
 }
 
 fn read_outcome(path: Path, helpers: [Helper]) -> Outcome {
