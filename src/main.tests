@@ -342,6 +342,19 @@ test "whatever fails in a batch, no member moves and no dump is dropped in silen
   })
 }
 
+test "a dump that's skipped is named, even if the save lands and then reports an error"
+    with scenarios {
+  with_tool(() => {
+    expect run_command("add monday").exit_code == 0
+    var result = CommandResult {}
+    faults = "error(Disk.read_at, 1, failed(other)), error(Disk.close, 1, failed(other))"
+    simulate(replay: faults, () => { result = run_command("add tuesday") })
+
+    expect saved_groups().size == 5 and not saved_groups().has("tuesday/4")
+    expect result.exit_code == 2 and result.stderr.contains("skipped tuesday/4:")
+  })
+}
+
 test "whatever fails below a folder, no dump is dropped in silence" with scenarios {
   with_tool(() => {
     expect run_command("add tuesday").exit_code == 0
