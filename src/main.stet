@@ -4,10 +4,10 @@
 import cli
 import io
 import system
-import ./catalog { Arrival, Catalog }
+import ./catalog { Catalog }
 import ./catalog_file { Unusable }
 import ./dump
-import ./intake
+import ./intake { Batch }
 import ./report { GroupName }
 import ./samples
 import ./signature { Helper }
@@ -87,23 +87,30 @@ fn run(command: Command, catalog_path: Path) -> u8 {
 }
 
 fn add(places: [Path], options: AddOptions, catalog_path: Path) -> u8 {
+  // However the run ends, the catalog never gains part of a batch unless the rest has been named.
+  claim before add_to_saved(saved, _, _) { name_skipped(saved) called }
+
   loop {
     helpers = load_if_present(catalog_path)?.helpers else options.helpers
     check_helpers(options.helpers, helpers)
     batch = intake.read_batch(places, helpers, except: io.stat(catalog_path))
-    sorted = add_to_saved(batch.arrivals, helpers, catalog_path) catch OtherHelpers { continue }
+    sorted = add_to_saved(batch, helpers, catalog_path) catch OtherHelpers { continue }
 
-    for skipped in batch.skipped { complain("skipped {skipped.path}: {skipped.reason}") }
+    name_skipped(batch)
     io.write_stdout(report.ranking(sorted, options.top))
     return if batch.skipped.is_empty() { exit_ok } else { exit_some_skipped }
   }
+}
+
+fn name_skipped(batch: Batch) {
+  for skipped in batch.skipped { complain("skipped {skipped.path}: {skipped.reason}") }
 }
 
 // While the dumps were being read, another run started the catalog with other helpers.
 data OtherHelpers {}
 
 // Other runs wait their turn, and the file is replaced whole or not at all.
-fn add_to_saved(arrivals: [Arrival], helpers: [Helper], catalog_path: Path) -> Catalog {
+fn add_to_saved(batch: Batch, helpers: [Helper], catalog_path: Path) -> Catalog {
   claim never uses files except [io.update]
   claim io.update.calls.size <= 1
 
@@ -111,7 +118,7 @@ fn add_to_saved(arrivals: [Arrival], helpers: [Helper], catalog_path: Path) -> C
   io.update(catalog_path, saved => {
     sorted = if saved is some(file) { catalog_file.decode(file) } else { Catalog(helpers) }
     if sorted.helpers != helpers { fail OtherHelpers {} }
-    sorted.add(arrivals)
+    sorted.add(batch.arrivals)
     catalog_file.encode(sorted)
   })
 
