@@ -94,9 +94,9 @@ fn add(places: [Path], options: AddOptions, catalog_path: Path) -> u8 {
     helpers = load_if_present(catalog_path)?.helpers else options.helpers
     check_helpers(options.helpers, helpers)
     batch = intake.read_batch(places, helpers, except: io.stat(catalog_path))
+    name_skipped(batch)
     sorted = add_to_saved(batch, helpers, catalog_path) catch OtherHelpers { continue }
 
-    name_skipped(batch)
     io.write_stdout(report.ranking(sorted, options.top))
     return if batch.skipped.is_empty() { exit_ok } else { exit_some_skipped }
   }

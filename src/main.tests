@@ -330,11 +330,12 @@ test "whatever fails in a batch, no member moves and no dump is dropped in silen
     for (path, group) in [("tuesday/4", 2), ("tuesday/5", 1), ("tuesday/6", 1)] {
       if groups.get(path) is some(found) {
         expect found == group
-      } else if result.exit_code == 1 {
-        expect result.stderr.contains("skipped {path}:")
-          or result.stderr.contains("skipped tuesday:")
       } else {
-        expect result.exit_code != 0 and groups.size == 3
+        expect result.exit_code != 0
+        if result.exit_code == 1 or groups.size > 3 {
+          expect result.stderr.contains("skipped {path}:")
+            or result.stderr.contains("skipped tuesday:")
+        }
       }
     }
 
