@@ -1,5 +1,6 @@
 // These tests run the real main on a simulated machine.
 
+import crc
 import sim
 import server/scenarios {
   CommandResult, check_all_or_nothing, check_concurrent, read_file, read_file_bytes, run_command,
@@ -99,6 +100,32 @@ test "load addresses and recursion depth don't part two dumps" (
     write_file("deep", dump_of(deep, id: 2, bases: bases, fault: fault))
     expect heading(run_command("add shallow")) == "1 dump in 1 group, 1 new"
     expect heading(run_command("add deep")) == "2 dumps in 1 group, 0 new"
+  })
+}
+
+// Writes over the stack from the record of the call at this depth, as an overrun of its locals
+// does.
+fn overrun(take file: List<u8>, depth: Int, words: [u32]) -> List<u8> {
+  file.truncate(file.size - dump.checksum_size)
+  address_to_position = 32 + 24 * Int(file.load_le32(28)) - Int(file.load_le32(24))
+  var record = Int(file.load_le32(20)) + address_to_position
+  for _ in 0..depth { record = Int(file.load_le32(record)) + address_to_position }
+
+  for i, word in words.first_items((file.size - record) / 4) {
+    file.store_le32(record + 4 * i, word)
+  }
+
+  file.put_le32(crc.crc32(0, file))
+  file
+}
+
+test "an overrun whose text looks like an address in a module doesn't start a group"
+    with scenarios {
+  text: List<u32> = [0x0a0a_0a0a, 0x0a0a_0a0a, 0x0a0a_0a0a]
+  with_tool(() => {
+    write_file("d/1", overrun(dump_of("!xam", bases: Bases { app: 1 }), 1, text))
+    write_file("d/2", overrun(dump_of("!xam", bases: Bases { app: 0x5050 }), 1, text))
+    expect heading(run_command("add d")) == "2 dumps in 1 group, 1 new"
   })
 }
 
