@@ -129,6 +129,43 @@ test "an overrun whose text looks like an address in a module doesn't start a gr
   })
 }
 
+// These are added to the base of app, so that they point into it, into libabort or past them. It
+// takes two to reach a record's function.
+type Offsets = List<u16> where it.size >= 2
+
+test "an overrun stack lands with the calls that weren't overrun, wherever its modules were" (
+  intact: List<Letter>,
+  overwritten: Letter,
+  outer: List<Letter>,
+  offsets: Offsets,
+  first: Bases,
+  second: Bases,
+  fault: Fault,
+) with scenarios {
+  stack = (intact + [overwritten] + outer).map(letter => u8(letter))
+  words = offsets.map(offset => u32(first.app) * 0x2000 + u32(offset))
+  with_tool(() => {
+    write_file("d/intact", dump_of(stack[..intact.size], id: 0, fault: fault))
+    write_file(
+      "d/1",
+      overrun(dump_of(stack, id: 1, bases: first, fault: fault), intact.size, words),
+    )
+    write_file(
+      "d/2",
+      overrun(dump_of(stack, id: 2, bases: second, fault: fault), intact.size, words),
+    )
+    expect heading(run_command("add d")) == "3 dumps in 1 group, 1 new"
+
+    expected = signature_line("d/intact")
+    expect signature_line("d/1") == expected and signature_line("d/2") == expected
+  })
+}
+
+fn signature_line(path: Str) -> Text {
+  run_command("show {path}").stdout.lines().first_where(line => line.starts_with("signature:"))
+    else panic("the dump can be shown")
+}
+
 test "files that can't be read are named, and the rest are sorted" with scenarios {
   with_tool(() => {
     write_file("monday/notes", "not a dump")
