@@ -33,8 +33,9 @@
 - Folding erases everything between a function's outermost and innermost calls. A stack overflow
   keeps its cycle instead, with each function once.
 - An overflow that happens in a function outside its cycle is grouped under that function.
-- A dump whose stack was overwritten is readable, and is sorted by the calls that can be followed.
-  All dumps with no usable frames share one group.
+- A dump whose stack was overwritten is readable, and is sorted by the calls before the record whose
+  link is broken. That record's own function isn't trusted. All dumps with no usable frames share
+  one group.
 - In one `add`, commoner signatures are placed first, so the groups don't depend on the names or the
   order of the files. They can depend on how the dumps were divided among runs.
 - A signature that's equally close to two groups joins the older. Groups of equal size rank oldest

@@ -112,7 +112,13 @@ fn unwind(stack: [u8], stack_address: u32, innermost: u32) -> (List<u32>, Bool) 
     decreases stack.size - lowest
 
     at = Int(record) - Int(stack_address)
-    if at < lowest or at > stack.size - call_record_size { return (calls, true) }
+    if at < lowest or at > stack.size - call_record_size {
+      // Whatever overwrote the last record's link may have run on into its function's address.
+      // Those bytes don't move with the modules, so they'd be a different frame in each run.
+      calls.pop()
+      return (calls, true)
+    }
+
     calls.push(stack.load_le32(at + 4))
     record = stack.load_le32(at)
     lowest = at + call_record_size

@@ -10,7 +10,9 @@ const example = [
   "00000000 80100000 00000000",  // 0x8010: the outermost call, of 0x1080.
 ]
 
-const inner_link = 60  // Where the example has the first record's link to the second.
+// Where the example has each record's link to its caller's.
+const inner_link = 60
+const outer_link = 72
 
 fn example_body() -> List<u8> {
   codec.from_hex(example.join("").replace(" ", "")) else panic("the example is hex")
@@ -35,9 +37,13 @@ test "the format, worked by hand" {
   expect dump.calls == [0x1020, 0x1080] and not dump.is_stack_broken
 }
 
-test "a link that loops, overlaps or leaves the stack keeps the calls before it" {
-  dump = decode(example_with(inner_link, each(0x8004, 0x8000, 0x800f, 0x8011, 1, 0xffff_ffff)))
-  expect dump.calls == [0x1020] and dump.is_stack_broken
+test "a link that loops, overlaps or leaves the stack keeps the calls before its own record" {
+  link: u32 = each(0x8004, 0x8000, 0x800f, 0x8011, 1, 0xffff_ffff)
+  inner = decode(example_with(inner_link, link))
+  expect inner.calls.is_empty() and inner.is_stack_broken
+
+  outer = decode(example_with(outer_link, link))
+  expect outer.calls == [0x1020] and outer.is_stack_broken
 }
 
 test "a frame pointer outside the stack gives no calls" {
