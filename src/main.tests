@@ -273,6 +273,12 @@ test "the catalog may be in the folder of dumps" with scenarios {
   })
 }
 
+test "a catalog in the folder of dumps isn't reported when another run saves it" with scenarios {
+  with_tool(() => {
+    check_concurrent("add monday --catalog monday/all", "add tuesday --catalog monday/all")
+  })
+}
+
 test "a file that isn't a sound catalog is never replaced" with scenarios {
   with_tool(() => {
     write_file("notes", "keep me")
