@@ -198,10 +198,15 @@ test "an entry that can't be looked up is named, and dumps are found at any dept
 const max_operations = 90
 
 // Runs the command once for each of its file operations, and does `meanwhile` just before that one.
-fn run_interrupted(arguments: Str, meanwhile: concurrent fn()) -> CommandResult {
+// That's given the command's process.
+fn run_interrupted(arguments: Str, meanwhile: concurrent fn(Int)) -> CommandResult {
   operation = each(1..=max_operations)
-  (result, interruption) =
-    sim.pause_at_file_operation(operation, 1m, () => run_command(arguments), _ => meanwhile())
+  (result, interruption) = sim.pause_at_file_operation(
+    operation,
+    1m,
+    () => run_command(arguments),
+    process => meanwhile(process),
+  )
   if operation == max_operations { expect interruption is none }
   result
 }
@@ -219,7 +224,7 @@ test "an upload that's removed during an add doesn't keep its folder from being 
     with scenarios {
   with_tool(() => {
     write_file("monday/upload.tmp", "")
-    expect run_interrupted("add monday", () => remove_files("monday/upload.tmp")).stdout
+    expect run_interrupted("add monday", _ => remove_files("monday/upload.tmp")).stdout
       == after_monday
   })
 }
@@ -233,7 +238,7 @@ test "whatever happens to an entry during an add, the rest are sorted and only i
   with_tool(() => {
     write_file("monday/late/deep/7", dump_of("qm"))
     write_file("monday/late/last", dump_of("rm"))
-    result = run_interrupted("add monday", () => {
+    result = run_interrupted("add monday", _ => {
       remove_files(entry)
       match change {
         :removed => {}
@@ -277,6 +282,33 @@ test "a catalog in the folder of dumps isn't reported when another run saves it"
   with_tool(() => {
     check_concurrent("add monday --catalog monday/all", "add tuesday --catalog monday/all")
   })
+}
+
+test "wherever a run is paused or killed, another reports the stray files and none of its own"
+    with scenarios {
+  (catalog_exists, is_killed) = (each(false, true), each(false, true))
+  command = "add monday --catalog monday/all"
+  with_tool(() => {
+    if catalog_exists {
+      expect run_command("add tuesday --catalog monday/all").exit_code == 0
+    }
+
+    strays = ["monday/.all.old", "monday/all.old", "monday/late/all"]
+    for path in strays { write_file(path, "dumpsort catalog\n") }
+    expected = strays.map(path => "dumpsort: skipped {path}: not a crash dump")
+
+    first = run_interrupted(command, process => {
+      if is_killed { sim.kill(process) }
+      expect complaints(run_command(command)) == expected
+    })
+
+    if not is_killed { expect complaints(first) == expected }
+  })
+}
+
+// Leaves out what the library logs while a run waits its turn.
+fn complaints(result: CommandResult) -> List<Text> {
+  result.stderr.lines().filter(line => line.starts_with("dumpsort:")).map(line => Text(line))
 }
 
 test "a file that isn't a sound catalog is never replaced" with scenarios {
