@@ -43,8 +43,9 @@
 - A group's typical dump is the first that was added with its commonest signature, so it can change.
 - A dump is listed under the path that it was first added by, even if the file has since gone.
 - A catalog keeps the helpers that it was started with, and an `add` that names others is refused.
-- Every file below a folder is tried, whatever its name, except the catalog. Links to folders, links
-  that leave the folder and pipes are reported as skipped.
+- Every file below a folder is tried, whatever its name. Links to folders, links that leave the
+  folder and pipes are reported as skipped. The catalog isn't, and nor is the hidden file of a save
+  that didn't finish.
 - A file of more than 4 GiB is skipped, since the machine has no more memory than that to dump.
 - A dump or a folder that the disk fails to look up or read is skipped like a damaged one, and a later
   `add` can pick it up. So is a file that's removed while its folder is being read.

@@ -2,6 +2,7 @@
 
 import cores
 import crc
+import file_trees
 import io
 import sha256
 import ./catalog { Arrival, Digest }
@@ -12,29 +13,27 @@ import ./signature { Helper }
 // that's larger than this isn't held in memory until its checksum is known to be right.
 const max_unchecked_size = 1 << 20
 
-pub data Skipped { path: Text, reason: Text }
+pub data Skipped { path: Path, reason: Text }
 
-// Every file that was found is in one of the two lists.
+// Every file that was found is in one of the two lists, apart from the program's own.
 pub data Batch { arrivals: List<Arrival> = [], skipped: List<Skipped> = [] }
 
 // `below` is its path from the place that the command line named.
-data Found { below: Text, path: Path, stat: io.Stat }
+data Found { below: Text, path: Path }
 
 type Outcome = arrived(Arrival) | skipped(Skipped)
 
-// Reads each file, and all that's below each folder, apart from the one file `except`. A file that
-// can't be read doesn't stop the rest.
-pub fn read_batch(places: [Path], helpers: [Helper], except: io.Stat?) -> Batch {
+// Reads each file, and all that's below each folder. A file that can't be read doesn't stop the
+// rest.
+pub fn read_batch(places: [Path], helpers: [Helper], catalog_path: Path) -> Batch {
   var batch = Batch {}, files = List<Path>()
   for place in places {
     found = find_files(place, edit batch.skipped) catch e {
-      batch.skipped.push(Skipped { path: place.display(), reason: "{e.reason}" })
+      batch.skipped.push(Skipped { path: place, reason: "{e.reason}" })
       continue
     }
 
-    for file in found {
-      if not (except is some(other) and file.stat.is_same_file(other)) { files.push(file.path) }
-    }
+    for file in found { files.push(file.path) }
   }
 
   for outcome in cores.map(files, file => read_outcome(file, helpers)) {
@@ -44,7 +43,17 @@ pub fn read_batch(places: [Path], helpers: [Helper], except: io.Stat?) -> Batch 
     }
   }
 
+  batch.skipped.retain(skipped => not is_own_file(skipped.path, catalog_path))
   batch
+}
+
+// Returns true for the catalog, and for the hidden file of a save that's under way or was killed.
+// The catalog is known by where it is, since each save replaces it with another file.
+fn is_own_file(path: Path, catalog_path: Path) -> Bool {
+  if path.name() is some(name) and file_trees.is_unfinished(name.bytes) { return true }
+
+  // A path that can't be resolved is reported, like any other that can't be read.
+  (io.is_within(path, catalog_path) and io.is_within(catalog_path, path)) catch _ { false }
 }
 
 // Returns the files in order of their paths. This doesn't use io.walk, which gives up on a whole
@@ -52,7 +61,7 @@ pub fn read_batch(places: [Path], helpers: [Helper], except: io.Stat?) -> Batch 
 // but can't find.
 fn find_files(place: Path, edit skipped: List<Skipped>) -> List<Found> {
   stat = io.stat(place) else fail io.error(place, :missing)
-  if stat.kind is not :folder { return [Found { below: "", path: place, stat }] }
+  if stat.kind is not :folder { return [Found { below: "", path: place }] }
 
   top = io.Folder.open_to_read(place)
   var files = List<Found>(), folders = List<Found>()
@@ -66,7 +75,7 @@ fn find_files(place: Path, edit skipped: List<Skipped>) -> List<Found> {
       edit folders,
       edit skipped,
     ) catch e {
-      skipped.push(Skipped { path: next.path.display(), reason: "{e.reason}" })
+      skipped.push(Skipped { path: next.path, reason: "{e.reason}" })
     }
   }
 
@@ -87,12 +96,12 @@ fn look_through(
     below = "{prefix}{name}"
     path = place.inside(below) else panic("a listing's names are valid")
     stat = look_up(folder, name) catch e {
-      skipped.push(Skipped { path: path.display(), reason: "{e.reason}" })
+      skipped.push(Skipped { path, reason: "{e.reason}" })
       continue
     }
 
     edit list = if stat.kind is :folder { folders } else { files }
-    list.push(Found { below, path, stat })
+    list.push(Found { below, path })
   }
 }
 
@@ -107,7 +116,7 @@ fn read_outcome(path: Path, helpers: [Helper]) -> Outcome {
       Unreadable(problem) => Text(problem.message)
     }
 
-    :skipped(Skipped { path: path.display(), reason })
+    :skipped(Skipped { path, reason })
   }
 }
 

@@ -93,7 +93,7 @@ fn add(places: [Path], options: AddOptions, catalog_path: Path) -> u8 {
   loop {
     helpers = load_if_present(catalog_path)?.helpers else options.helpers
     check_helpers(options.helpers, helpers)
-    batch = intake.read_batch(places, helpers, except: io.stat(catalog_path))
+    batch = intake.read_batch(places, helpers, catalog_path)
     name_skipped(batch)
     sorted = add_to_saved(batch, helpers, catalog_path) catch OtherHelpers { continue }
 
@@ -103,7 +103,9 @@ fn add(places: [Path], options: AddOptions, catalog_path: Path) -> u8 {
 }
 
 fn name_skipped(batch: Batch) {
-  for skipped in batch.skipped { complain("skipped {skipped.path}: {skipped.reason}") }
+  for skipped in batch.skipped {
+    complain("skipped {skipped.path.display()}: {skipped.reason}")
+  }
 }
 
 // While the dumps were being read, another run started the catalog with other helpers.

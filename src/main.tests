@@ -203,7 +203,7 @@ fn run_interrupted(arguments: Str, meanwhile: concurrent fn(Int)) -> CommandResu
   operation = each(1..=max_operations)
   (result, interruption) = sim.pause_at_file_operation(
     operation,
-    1m,
+    5s,  // A file operation that takes 30 s fails as busy.
     () => run_command(arguments),
     process => meanwhile(process),
   )
@@ -295,20 +295,15 @@ test "wherever a run is paused or killed, another reports the stray files and no
 
     strays = ["monday/.all.old", "monday/all.old", "monday/late/all"]
     for path in strays { write_file(path, "dumpsort catalog\n") }
-    expected = strays.map(path => "dumpsort: skipped {path}: not a crash dump")
+    expected = strays.map(path => "dumpsort: skipped {path}: not a crash dump\n").join("")
 
     first = run_interrupted(command, process => {
       if is_killed { sim.kill(process) }
-      expect complaints(run_command(command)) == expected
+      expect run_command(command).stderr == expected
     })
 
-    if not is_killed { expect complaints(first) == expected }
+    if not is_killed { expect first.stderr == expected }
   })
-}
-
-// Leaves out what the library logs while a run waits its turn.
-fn complaints(result: CommandResult) -> List<Text> {
-  result.stderr.lines().filter(line => line.starts_with("dumpsort:")).map(line => Text(line))
 }
 
 test "a file that isn't a sound catalog is never replaced" with scenarios {
