@@ -1,17 +1,34 @@
 # Notes
 
 ## Open questions about the spec
-- **Is no recursion at all a depth of recursion?** Here it is, with two exceptions, in which all depths
-  from one up land together but the crash with no recursion may land apart.
+- **Is no recursion at all a depth of recursion?** Here it is, with three exceptions, in which all
+  depths from one up land together but the crash with no recursion may land apart.
   - The recursion passes through a function that's also running further out. With the outermost call
     first, `main run job walk run walk` is both `main run job walk` and `main run walk` with one
     recursion added. It lands with the second. Joining all such pairs would leave nothing of a stack
     but its two ends.
   - The function that recurses is a helper, or is in no module, and so is skipped before folding.
+    Folding first would take any helper that's on the stack twice for a recursion.
+  - The crash is a stack overflow, below another recursion that would have ended. So
+    `main walk list item walk spin spin ...` lands apart from `main walk spin spin ...`. Joining them
+    would part overflows that are together today: those in one function that a runaway cycle calls
+    from several places.
+- **Should an overflow be grouped by its cycle alone?** Here, one that happens in a function outside
+  its cycle is grouped under that function. So one runaway recursion can have a group for each
+  function that it calls, and two of them share a group if they ran out in the same three calls.
+- **Should the program counter tell overwritten stacks apart?** Here it isn't used, since it may have
+  come from the overwritten stack. So all dumps with no usable frames share one group, whatever their
+  bugs, and after the first they aren't flagged as new.
 - **Are two files with the same bytes one dump or two?** Here they are one, so that a folder can be
   added again without counting anything twice. The machine stamps each crash with its own id, so two
   real crashes always differ.
-- **How long is a group new?** Here, until the next `add` that brings a dump not seen before.
+- **How long is a group new?** Here, until the next `add` that brings a dump not seen before. So
+  adding one late dump clears the flags of the batch before it, whether or not anyone saw them.
+- **Should a dump's path follow its file?** Here a dump keeps the path that it was first added by. If
+  the file is moved or its name is used again, `members` and the typical dump name a file that's gone
+  or is another crash. Adding a moved dump again could update its path instead.
+- **Which names can a module have?** Here, letters, digits, `_`, `.` and `-`. A dump that has any
+  other, such as `libstdc++`, is skipped. Allowing `+` would need another way to write `--helper`.
 - **Should a group follow its code into the next release?** Here it doesn't. A frame is a module's
   name and an offset, so a rebuild that moves a function starts new groups. Keep a catalog for each
   release.
@@ -32,17 +49,15 @@
   two kinds of fault with the same signature.
 - Folding erases everything between a function's outermost and innermost calls. A stack overflow
   keeps its cycle instead, with each function once.
-- An overflow that happens in a function outside its cycle is grouped under that function.
 - A dump whose stack was overwritten is readable, and is sorted by the calls before the record whose
-  link is broken. That record's own function isn't trusted. All dumps with no usable frames share
-  one group.
+  link is broken. That record's own function isn't trusted.
 - In one `add`, commoner signatures are placed first, so the groups don't depend on the names or the
   order of the files. They can depend on how the dumps were divided among runs.
 - A signature that's equally close to two groups joins the older. Groups of equal size rank oldest
   first.
 - A group's typical dump is the first that was added with its commonest signature, so it can change.
-- A dump is listed under the path that it was first added by, even if the file has since gone.
 - A catalog keeps the helpers that it was started with, and an `add` that names others is refused.
+  That's so even if its first `add` found no dumps.
 - Every file below a folder is tried, whatever its name. Links to folders, links that leave the
   folder and pipes are reported as skipped. The catalog isn't, and nor is the hidden file of a save
   that didn't finish.

@@ -9,7 +9,7 @@
 //   4         the address of the stack's first byte
 //   4         the number of modules
 //   24 each   the modules, in order of address: a name padded with zeros to 16 bytes, a base
-//             address and a size
+//             address and a size. A name is made of letters, digits, "_", "." and "-".
 //   the rest  the whole stack
 //   4         the CRC-32 of everything before it
 //

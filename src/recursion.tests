@@ -20,6 +20,13 @@ test "an overflow keeps its cycle, wherever in it the stack ran out" {
   expect without_repeats(frames(each("cbacbam", "acbacbam", "bacbacbam"))) == frames("cbam")
 }
 
+// The fold can't tell the cycle that ran away from one that would have ended. "xwdewm" is both the
+// first stack with one call of x, and a runaway cycle of w, e and d that overflowed inside x.
+test "an overflow also keeps a cycle that's further out" {
+  expect without_repeats(frames(each("xxxwdewm", "xxxwdewdewm", "xwdewm"))) == frames("xdewm")
+  expect without_repeats(frames("xxxwm")) == frames("xwm")
+}
+
 test "a stack with no recursion is left alone" {
   stack = frames(each("", "a", "dcba"))
   expect without_loops(stack) == stack and without_repeats(stack) == stack
