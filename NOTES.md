@@ -1,8 +1,27 @@
 # Notes
 
 ## Open questions about the spec
-- **Is no recursion at all a depth of recursion?** Here it is, with three exceptions, in which all
-  depths from one up land together but the crash with no recursion may land apart.
+- **How long is a group new?** Here, until the next `add` that brings a dump not seen before. So
+  adding one late dump clears the flags of the batch before it, whether or not anyone saw them.
+- **Should a dump's path follow its file?** Here a dump keeps the path that it was first added by. If
+  the file is moved or its name is used again, `members` and the typical dump name a file that's gone
+  or is another crash. Adding a moved dump again could update its path instead.
+
+## Rules that must always hold
+1. Every dump that can be read is in exactly one group, and is counted once.
+2. Dumps that differ only in where their modules were loaded are in the same group.
+3. Dumps that differ only in how deep a recursion went are in the same group. No recursion at all
+   counts as a depth, except in the three cases below.
+4. Adding dumps never renames a group, and never moves or loses one of its members, even if the run
+   is killed or another runs beside it.
+5. A dump joins the closest group that is similar enough, and starts a new one only if there is
+   none. The index saves time, and never changes the answer.
+6. A damaged file never crashes the sorter or keeps the other dumps from being sorted, and I am told
+   about it.
+
+## Other rules
+- In three cases, all depths of a recursion from one up land together, but the crash with no
+  recursion may land apart.
   - The recursion passes through a function that's also running further out. With the outermost call
     first, `main run job walk run walk` is both `main run job walk` and `main run walk` with one
     recursion added. It lands with the second. Joining all such pairs would leave nothing of a stack
@@ -13,38 +32,16 @@
     `main walk list item walk spin spin ...` lands apart from `main walk spin spin ...`. Joining them
     would part overflows that are together today: those in one function that a runaway cycle calls
     from several places.
-- **Should an overflow be grouped by its cycle alone?** Here, one that happens in a function outside
-  its cycle is grouped under that function. So one runaway recursion can have a group for each
-  function that it calls, and two of them share a group if they ran out in the same three calls.
-- **Should the program counter tell overwritten stacks apart?** Here it isn't used, since it may have
-  come from the overwritten stack. So all dumps with no usable frames share one group, whatever their
-  bugs, and after the first they aren't flagged as new.
-- **Are two files with the same bytes one dump or two?** Here they are one, so that a folder can be
-  added again without counting anything twice. The machine stamps each crash with its own id, so two
-  real crashes always differ.
-- **How long is a group new?** Here, until the next `add` that brings a dump not seen before. So
-  adding one late dump clears the flags of the batch before it, whether or not anyone saw them.
-- **Should a dump's path follow its file?** Here a dump keeps the path that it was first added by. If
-  the file is moved or its name is used again, `members` and the typical dump name a file that's gone
-  or is another crash. Adding a moved dump again could update its path instead.
-- **Which names can a module have?** Here, letters, digits, `_`, `.` and `-`. A dump that has any
-  other, such as `libstdc++`, is skipped. Allowing `+` would need another way to write `--helper`.
-- **Should a group follow its code into the next release?** Here it doesn't. A frame is a module's
-  name and an offset, so a rebuild that moves a function starts new groups. Keep a catalog for each
-  release.
-
-## Rules that must always hold
-1. Every dump that can be read is in exactly one group, and is counted once.
-2. Dumps that differ only in where their modules were loaded are in the same group.
-3. Dumps that differ only in how deep a recursion went are in the same group.
-4. Adding dumps never renames a group, and never moves or loses one of its members, even if the run
-   is killed or another runs beside it.
-5. A dump joins the closest group that is similar enough, and starts a new one only if there is
-   none. The index saves time, and never changes the answer.
-6. A damaged file never crashes the sorter or keeps the other dumps from being sorted, and I am told
-   about it.
-
-## Other rules
+- An overflow that happens in a function outside its cycle is grouped under that function. Dropping
+  those calls would part crashes that differ only in depth.
+- The program counter isn't used, since it may have come from an overwritten stack. So all dumps with
+  no usable frames share one group.
+- Files with the same bytes are one dump, so a folder can be added again without counting anything
+  twice. The machine stamps each crash with its own id, so two real crashes always differ.
+- A module's name has only letters, digits, `_`, `.` and `-`, as the format says. A dump that has any
+  other, such as `libstdc++`, is skipped.
+- A frame is a module's name and an offset, so a group doesn't follow its code through a rebuild that
+  moves a function. Keep a catalog for each release.
 - A frame is a function, so two faults at different places in one function aren't told apart. Nor are
   two kinds of fault with the same signature.
 - Folding erases everything between a function's outermost and innermost calls. A stack overflow
