@@ -269,6 +269,39 @@ test "a folder's dumps are added in order of their paths" with scenarios {
   })
 }
 
+fn move_file(from: Str, to: Str) {
+  write_file(to, read_file_bytes(from) else panic("it was written"))
+  remove_files(from)
+}
+
+test "a dump that's moved and added again is listed where it is now" with scenarios {
+  with_tool(() => {
+    expect run_command("add monday").exit_code == 0
+    for name in ["1", "2", "late/3"] { move_file("monday/{name}", "archive/{name}") }
+    expect run_command("add archive/late archive")
+      == CommandResult { stdout: after_monday.replace("monday", "archive") }
+    expect run_command("members G1").stdout == "archive/2\narchive/late/3\n"
+  })
+}
+
+test "a dump whose name another crash has taken is marked until it's found again" with scenarios {
+  with_tool(() => {
+    expect run_command("add monday").exit_code == 0
+    for name in ["1", "2"] { move_file("monday/{name}", "archive/{name}") }
+    move_file("tuesday/4", "monday/1")
+    write_file("monday/2", dump_of("zm", id: 1))
+    expect run_command("add monday").stdout.lines().filter(line => line.contains("typical:")) == [
+      "   typical: monday/late/3 (bad read)",
+      "   typical: monday/1 (abort)",
+      "   typical: monday/1 [replaced] (bad read)",
+    ]
+    expect run_command("members G1").stdout == "monday/2 [replaced]\nmonday/late/3\n"
+
+    expect run_command("add archive").exit_code == 0
+    expect run_command("members G1").stdout == "archive/2\nmonday/late/3\n"
+  })
+}
+
 test "the catalog may be in the folder of dumps" with scenarios {
   with_tool(() => {
     for _ in 0..2 {
