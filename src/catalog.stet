@@ -88,6 +88,10 @@ spec fn came_before(stacks: Map<Signature, Size>, signature: Signature, position
   stacks.position(signature) is some(at) and at < position
 }
 
+spec fn arrived_at(arrivals: [Arrival], digest: Digest, path: Str) -> Bool {
+  any arrival in arrivals { arrival.digest == digest and arrival.path == path }
+}
+
 pub fn Catalog.new(take helpers: List<Helper>) -> Catalog { Catalog { helpers } }
 
 pub fn Catalog.group_of(self, digest: Digest) -> Size? {
@@ -101,6 +105,12 @@ pub fn Catalog.add(edit self, arrivals: [Arrival]) {
   }
 
   claim every digest, _ in old @members { @group_of(digest) == (old self).group_of(digest) }
+
+  // Each dump that arrived is listed under a path at which it did.
+  claim every arrival in arrivals {
+    @members.get(arrival.digest) is some(member)
+      and arrived_at(arrivals, arrival.digest, member.path)
+  }
 
   // A signature is never put with a founder that's unlike it, or that crashed in another function.
   claim every position in old @stacks.size..@stacks.size {

@@ -85,6 +85,54 @@ test "the printed ranking agrees with the lists of members" (
     == expected.join("\n")
 }
 
+// There are few crashes and few paths, so that dumps often move and take each other's names. The
+// first five are in one group.
+const crash_stacks: List<Text> = ["abcd", "abcd", "abce", "abce", "abcf", "x"]
+type CrashId = Size where it < 6
+data Sighting { crash: CrashId, path: Letter }
+
+test "paths, marks and typical dumps match a plain model" (batches: List<List<Sighting>>) {
+  var sorted = Catalog([]), paths = Map<CrashId, Letter>(), replaced = Set<CrashId>()
+  for batch in batches {
+    sorted.add(batch.map(seen => Arrival {
+      digest: sha256.sha256("{seen.crash}"),
+      path: "{Char(seen.path)}",
+      fault: :abort,
+      signature: frames(crash_stacks[seen.crash]),
+    }))
+
+    for seen in batch { _ = paths.get_or_insert(seen.crash, seen.path) }
+    for crash in paths.keys() {
+      found_at = batch.filter(seen => seen.crash == crash).map(seen => seen.path)
+      if found_at.first() is some(first) {
+        if not found_at.has(paths[crash]) { paths[crash] = first }
+        replaced.swap_remove(crash)
+      } else if batch.any(seen => seen.path == paths[crash]) {
+        replaced.add(crash)
+      }
+    }
+
+    shown = paths.map((crash, path) => {
+      (crash, "{Char(path)}" + if replaced.has(crash) { " [replaced]" } else { "" })
+    })
+
+    for group in 0..sorted.founders.size {
+      listed = shown.filter(((crash, _)) => sorted.group_of(sha256.sha256("{crash}")) == group)
+      expect members(sorted, GroupName { group }) == listed.map(((_, line)) => "{line}\n").join("")
+
+      best_first = listed.sorted_by(((crash, _)) => {
+        (
+          replaced.has(crash),
+          -paths.count((other, _) => crash_stacks[other] == crash_stacks[crash]),
+        )
+      })
+
+      entry = ranking(sorted, none).cut_text(". G{group + 1} ").1 else panic("each group is ranked")
+      expect entry.lines()[1] == "   typical: {best_first[0].1} (abort)"
+    }
+  }
+}
+
 test "a short list still has every new group" {
   expect ranking(two_batches(), 1).lines().filter(line => line.contains(". G"))
     == ["1. G1  3 dumps (42.9%)", "4. G4  1 dump (14.3%)  NEW"]
