@@ -3,21 +3,20 @@
 ## Open questions about the spec
 - **How long is a group new?** Here, until the next `add` that brings a dump not seen before. So
   adding one late dump clears the flags of the batch before it, whether or not anyone saw them.
-- **Should a dump's path follow its file?** Here a dump keeps the path that it was first added by. If
-  the file is moved or its name is used again, `members` and the typical dump name a file that's gone
-  or is another crash. Adding a moved dump again could update its path instead.
 
 ## Rules that must always hold
 1. Every dump that can be read is in exactly one group, and is counted once.
 2. Dumps that differ only in where their modules were loaded are in the same group.
 3. Dumps that differ only in how deep a recursion went are in the same group. No recursion at all
    counts as a depth, except in the three cases below.
-4. Adding dumps never renames a group, and never moves or loses one of its members, even if the run
-   is killed or another runs beside it.
+4. Adding dumps may change a known dump's path and its mark, and nothing else about it. It never
+   renames a group, and never moves or loses one of its members, even if the run is killed or another
+   runs beside it.
 5. A dump joins the closest group that is similar enough, and starts a new one only if there is
    none. The index saves time, and never changes the answer.
 6. A damaged file never crashes the sorter or keeps the other dumps from being sorted, and I am told
    about it.
+7. After an `add`, each dump that it read is listed, unmarked, under a path where it read it.
 
 ## Other rules
 - In three cases, all depths of a recursion from one up land together, but the crash with no
@@ -53,6 +52,11 @@
 - A signature that's equally close to two groups joins the older. Groups of equal size rank oldest
   first.
 - A group's typical dump is the first that was added with its commonest signature, so it can change.
+  But one that isn't replaced beats any that is, though signatures are counted over them all.
+- The first path at which an `add` finds a dump goes by the order of the command line, and within a
+  folder by the order of the paths.
+- If two runs overlap while a file is moved or replaced, the one that saves last decides the path and
+  the mark, even if it read the file first.
 - A catalog keeps the helpers that it was started with, and an `add` that names others is refused.
   That's so even if its first `add` found no dumps.
 - Every file below a folder is tried, whatever its name. Links to folders, links that leave the

@@ -1,7 +1,8 @@
 // Remembers every dump that has been sorted, and the group that it's in.
 //
 // A group is measured from its founder, the signature that started it, and a signature's group is
-// decided once, when it's first seen. Nothing is ever decided again, so the catalog only grows.
+// decided once, when it's first seen. Nothing is ever decided again, so the groups only grow. Only
+// a dump's path and its mark can change, as its file is moved or replaced.
 
 import bytes { Bytes }
 import ./distance { between, max_similar }
@@ -15,8 +16,9 @@ pub type Digest = [u8; 32]
 // A dump that has been read, and is waiting to be sorted.
 pub data Arrival { digest: Digest, path: Text, fault: Fault, signature: Signature }
 
-// `stack` is the position of the dump's signature in the catalog's `stacks`.
-pub data Member { path: Text, fault: Fault, stack: Size }
+// `stack` is the position of the dump's signature in the catalog's `stacks`. A dump is replaced
+// once another has been found at its path, and until it's found again itself.
+pub data Member { path: Text, fault: Fault, stack: Size, is_replaced: Bool = false }
 
 // A group is known by its position in `founders`.
 pub type Catalog {
@@ -37,7 +39,8 @@ pub type Catalog {
 
 pub Catalog is Bytes { is_saved = true }
 
-// Every group still has its number and its founder, and every dump is still in the same group.
+// Every group still has its number and its founder. Every dump is still in the same group and at
+// the same place in the list, and only its path and its mark may differ.
 spec fn keeps(before: Catalog, after: Catalog) -> Bool {
   after.helpers == before.helpers
     and after.founders.size >= before.founders.size
@@ -47,7 +50,15 @@ spec fn keeps(before: Catalog, after: Catalog) -> Bool {
       after.stacks.key_at(i) == before.stacks.key_at(i)
         and after.stacks.value_at(i) == before.stacks.value_at(i)
     }
-    and every digest, member in before.members { after.members.get(digest) == member }
+    and after.members.size >= before.members.size
+    and every i in 0..before.members.size {
+      after.members.key_at(i) == before.members.key_at(i)
+        and is_same_dump(before.members.value_at(i), after.members.value_at(i))
+    }
+}
+
+spec fn is_same_dump(before: Member, after: Member) -> Bool {
+  after == Member { ..before, path: after.path, is_replaced: after.is_replaced }
 }
 
 // Each new signature is well placed, and each one that was still is. That isn't a claim on the
@@ -92,13 +103,30 @@ spec fn arrived_at(arrivals: [Arrival], digest: Digest, path: Str) -> Bool {
   any arrival in arrivals { arrival.digest == digest and arrival.path == path }
 }
 
+// A dump that arrived keeps its path if it was there, and otherwise takes the first that it was at.
+spec fn found_path(arrivals: [Arrival], digest: Digest, listed: Str) -> Str? {
+  if arrived_at(arrivals, digest, listed) { return listed }
+  arrivals[try arrivals.find_where(arrival => arrival.digest == digest)].path
+}
+
+// A dump that didn't arrive keeps its path and any mark, and is marked if another was at that path.
+spec fn follows(arrivals: [Arrival], digest: Digest, before: Member, after: Member) -> Bool {
+  if found_path(arrivals, digest, before.path) is some(path) {
+    after.path == path and not after.is_replaced
+  } else {
+    after.path == before.path
+      and after.is_replaced
+        == (before.is_replaced or arrivals.any(arrival => arrival.path == before.path))
+  }
+}
+
 pub fn Catalog.new(take helpers: List<Helper>) -> Catalog { Catalog { helpers } }
 
 pub fn Catalog.group_of(self, digest: Digest) -> Size? {
   @stacks.value_at((try @members.get(digest)).stack)
 }
 
-// Sorts the dumps that aren't in the catalog yet.
+// Sorts the dumps that aren't in the catalog yet, and brings the paths of the rest up to date.
 pub fn Catalog.add(edit self, arrivals: [Arrival]) {
   claim every arrival in arrivals {
     @group_of(arrival.digest) is some(group) and group < @founders.size
@@ -106,10 +134,18 @@ pub fn Catalog.add(edit self, arrivals: [Arrival]) {
 
   claim every digest, _ in old @members { @group_of(digest) == (old self).group_of(digest) }
 
-  // Each dump that arrived is listed under a path at which it did.
+  // Each dump that arrived is listed, unmarked, under a path at which it did.
   claim every arrival in arrivals {
     @members.get(arrival.digest) is some(member)
       and arrived_at(arrivals, arrival.digest, member.path)
+      and not member.is_replaced
+  }
+
+  claim every digest, member in old @members { follows(arrivals, digest, member, @members[digest]) }
+
+  // Finding known dumps again doesn't change which groups are new.
+  claim if every arrival in arrivals { (old @members).has(arrival.digest) } {
+    @first_new_group == old @first_new_group and @founders == old @founders
   }
 
   // A signature is never put with a founder that's unlike it, or that crashed in another function.
@@ -132,6 +168,8 @@ pub fn Catalog.add(edit self, arrivals: [Arrival]) {
     any arrival in arrivals { arrival.signature == @stacks.key_at(position) }
   }
 
+  @follow_files(arrivals)
+
   commonest = @commonest_first(arrivals)
   if not commonest.is_empty() { @first_new_group = @founders.size }
 
@@ -151,10 +189,54 @@ pub fn Catalog.add(edit self, arrivals: [Arrival]) {
 
   for arrival in arrivals {
     invariant index.added == @founders and places_well(old self, self)
+    invariant every other in arrivals {
+      if @members.get(other.digest) is some(member) {
+        arrived_at(arrivals, other.digest, member.path) and not member.is_replaced
+      }
+    }
 
     if @members.has(arrival.digest) { continue }
     stack = @place(arrival.signature, edit index)
     @members[arrival.digest] = Member { path: arrival.path, fault: arrival.fault, stack }
+  }
+}
+
+// Moves each known dump to where it was found, or marks it if only another was found in its place.
+fn Catalog.follow_files(edit self, arrivals: [Arrival]) {
+  claim identical(self, Catalog { ..old self, members: @members })
+  claim @members.size == old @members.size
+  claim every digest, _ in @members { (old @members).has(digest) }
+  claim every arrival in arrivals {
+    if @members.get(arrival.digest) is some(member) {
+      arrived_at(arrivals, arrival.digest, member.path) and not member.is_replaced
+    }
+  }
+
+  claim every digest, member in old @members { follows(arrivals, digest, member, @members[digest]) }
+
+  var found_at = Map<Digest, Str>(), occupied = Set<Str>()
+  for at, arrival in arrivals {
+    spec done = arrivals[..at]
+
+    invariant every path: Text { occupied.has(path) == done.any(other => other.path == path) }
+    invariant every digest, member in @members {
+      found_at.get(digest) == found_path(done, digest, member.path)
+    }
+
+    occupied.add(arrival.path)
+    known = @members.get(arrival.digest) else continue
+    if arrival.path == known.path or not found_at.has(arrival.digest) {
+      found_at[arrival.digest] = arrival.path
+    }
+  }
+
+  for digest, edit member in @members {
+    if found_at.get(digest) is some(path) {
+      member.path = path
+      member.is_replaced = false
+    } else if occupied.has(member.path) {
+      member.is_replaced = true
+    }
   }
 }
 
@@ -164,6 +246,8 @@ fn Catalog.commonest_first(self, arrivals: [Arrival]) -> List<Signature> {
   claim every signature in result {
     any arrival in arrivals { arrival.signature == signature }
   }
+
+  claim if every arrival in arrivals { @members.has(arrival.digest) } { result.is_empty() }
 
   var seen = Set<Digest>(), counts = Map<Signature, Int>()
   for arrival in arrivals {

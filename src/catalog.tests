@@ -45,6 +45,18 @@ test "a dump that's added again changes nothing, and its copies don't make it co
   expect catalog == before
 }
 
+// Catalogs from before there were marks can be in this state too.
+test "a file that changes between two reads lists both dumps, until another add reads it" {
+  var catalog = Catalog([])
+  first = arrival(1, frames("a"))
+  second = Arrival { ..arrival(2, frames("a")), path: first.path }
+  catalog.add([first, second])
+  expect catalog.members.map((_, member) => member.is_replaced) == [false, false]
+
+  catalog.add([second])
+  expect catalog.members.map((_, member) => member.is_replaced) == [true, false]
+}
+
 test "a group is new until more dumps are added" {
   var catalog = Catalog([])
   _ = catalog.add_stacks(["a", "b"])

@@ -27,6 +27,12 @@ test "a catalog reads back as it was written, in the same order" (stacks: List<L
   expect read_back.members.keys() == sorted.members.keys()
 }
 
+test "a mark reads back" {
+  var sorted = catalog_of([['a']])
+  sorted.add([Arrival { digest: sha256.sha256("other"), path: "0", fault: :abort, signature: [] }])
+  expect decode(encode(sorted)).members.map((_, member) => member.is_replaced) == [true, false]
+}
+
 // Helpers are saved as text, and one that didn't read back would lose the whole catalog.
 test "a helper reads back, whatever its name is made of" (offset: u32?) {
   for byte in 0..256 {
@@ -63,6 +69,7 @@ test "a catalog from the first release still has its groups" {
   sorted = decode(first_release)
   expect sorted.helpers == [Helper { module: module_name("mylog"), offset: none }]
   expect sorted.founders.size == 2 and sorted.first_new_group == 2
+  expect not sorted.members.any((_, member) => member.is_replaced)
   expect sorted.members.values().map(member => (member.path, sorted.stacks.value_at(member.stack)))
     == [
       ("a/1-000000.dmp", 1),

@@ -302,6 +302,30 @@ test "a dump whose name another crash has taken is marked until it's found again
   })
 }
 
+test "a file that's deleted or damaged, or is found under another spelling, marks nothing"
+    with scenarios {
+  with_tool(() => {
+    expect run_command("add monday").exit_code == 0
+    remove_files("monday/late/3")
+    write_file("monday/2", "not a dump")
+    expect run_command("add monday").stdout == after_monday
+
+    move_file("tuesday/4", "monday/2")
+    expect run_command("add ./monday/2").exit_code == 0
+    expect run_command("members G1").stdout == "monday/2\nmonday/late/3\n"
+  })
+}
+
+test "a move and a replacement at once act as if one was added after the other" with scenarios {
+  (first, second) = each(("add archive", "add monday/1"), ("add monday/1", "add archive"))
+  with_tool(() => {
+    expect run_command("add monday").exit_code == 0
+    move_file("monday/1", "archive/1")
+    move_file("tuesday/4", "monday/1")
+    check_concurrent(first, second)
+  })
+}
+
 test "the catalog may be in the folder of dumps" with scenarios {
   with_tool(() => {
     for _ in 0..2 {

@@ -22,7 +22,8 @@ pub GroupName is Shown, FromText {
   }
 }
 
-// The typical dump is the first that was added with the group's commonest signature.
+// The typical dump is the first that was added with the group's commonest signature, except that
+// one that isn't replaced beats any that is. Replaced dumps still count toward which is commonest.
 data Summary { group: Size, dumps: Int, typical: Member }
 
 spec fn group_of(sorted: Catalog, member: Member) -> Int {
@@ -54,6 +55,15 @@ fn ranked(sorted: Catalog) -> List<Summary> {
       and is_member(sorted, summary.typical, summary.group)
   }
 
+  // The reader is sent to a replaced dump only if its group has no other kind.
+  claim every summary in result {
+    every member in sorted.members.values() {
+      if summary.typical.is_replaced and group_of(sorted, member) == summary.group {
+        member.is_replaced
+      }
+    }
+  }
+
   // No group is listed twice, or out of order.
   claim every j in 0..result.size {
     every i in 0..j {
@@ -76,16 +86,26 @@ fn ranked(sorted: Catalog) -> List<Summary> {
         and is_member(sorted, summary.typical, key)
     }
 
+    invariant every earlier in done {
+      earlier.is_replaced or not by_group[sorted.stacks.value_at(earlier.stack)].typical.is_replaced
+    }
+
     group = sorted.stacks.value_at(member.stack)
     edit summary =
       by_group.get_or_insert_by(group, () => Summary { group, dumps: 0, typical: member })
     summary.dumps += 1
-    if stack_counts[member.stack] > stack_counts[summary.typical.stack] { summary.typical = member }
+    if typicality(member, stack_counts) > typicality(summary.typical, stack_counts) {
+      summary.typical = member
+    }
   }
 
   var summaries = by_group.values()
   summaries.sort_by(summary => (-summary.dumps, summary.group))
   summaries
+}
+
+fn typicality(member: Member, stack_counts: [Int]) -> (Bool, Int) {
+  (not member.is_replaced, stack_counts[member.stack])
 }
 
 // With a `top`, only that many of the largest groups are listed, along with every new one.
@@ -105,7 +125,7 @@ pub fn ranking(sorted: Catalog, top: Size?) -> Text {
     out.add(if is_new { "  NEW\n" } else { "\n" })
 
     typical = summary.typical
-    out.add("   typical: {printable(typical.path)} ({typical.fault.description})\n")
+    out.add("   typical: {listed_path(typical)} ({typical.fault.description})\n")
     out.add("   stack:   {stack_line(sorted.stacks.key_at(typical.stack), frames_shown)}\n")
   }
 
@@ -116,14 +136,14 @@ pub fn ranking(sorted: Catalog, top: Size?) -> Text {
 pub fn members(sorted: Catalog, name: GroupName) -> Text {
   claim result.bytes
     == sorted.members.values().flat_map(member => if group_of(sorted, member) == name.group {
-      "{printable(member.path)}\n".bytes
+      "{listed_path(member)}\n".bytes
     } else {
       []
     })
 
   var out = ""
   for _, member in sorted.members {
-    if sorted.stacks.value_at(member.stack) == name.group { out.add("{printable(member.path)}\n") }
+    if sorted.stacks.value_at(member.stack) == name.group { out.add("{listed_path(member)}\n") }
   }
 
   out
@@ -160,5 +180,8 @@ fn stack_line(stack: [Frame], most: Size) -> Text {
   if stack.size > most { "{line} < ..." } else { line }
 }
 
-// Whoever uploaded a dump may have chosen its name.
-fn printable(path: Str) -> Text { printf.replace_control_chars(path) }
+fn listed_path(member: Member) -> Text {
+  // Whoever uploaded a dump may have chosen its name.
+  path = printf.replace_control_chars(member.path)
+  if member.is_replaced { "{path} [replaced]" } else { path }
+}
