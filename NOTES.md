@@ -1,8 +1,7 @@
 # Notes
 
 ## Open questions about the spec
-- **How long is a group new?** Here, until the next `add` that brings a dump not seen before. So
-  adding one late dump clears the flags of the batch before it, whether or not anyone saw them.
+None.
 
 ## Rules that must always hold
 1. Every dump that can be read is in exactly one group, and is counted once.

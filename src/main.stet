@@ -34,7 +34,8 @@ data AddOptions {
 }
 
 data ReportOptions {
-  top: Size?,  // list only the N largest groups, and the new ones
+  top: Size?,         // list only the N largest groups, and the new ones
+  since: GroupName?,  // take the groups numbered above this one as the new ones
 }
 
 data SampleOptions {
@@ -46,7 +47,7 @@ data SampleOptions {
 
 Options is cli.Cli { catalog as "--catalog FILE", command as "COMMAND" }
 AddOptions is cli.Cli { helpers as "--helper CODE", top as "--top N" }
-ReportOptions is cli.Cli { top as "--top N" }
+ReportOptions is cli.Cli { top as "--top N", since as "--since GROUP" }
 SampleOptions is cli.Cli { out as "--out FOLDER" }
 
 const exit_ok: u8 = 0
@@ -77,7 +78,7 @@ fn complain(message: Str) { Log.line("dumpsort: {system.unquoted_line(message)}"
 fn run(command: Command, catalog_path: Path) -> u8 {
   match command {
     :add(paths, options) => return add(paths.map(file => file.path()), options, catalog_path)
-    :report(options) => io.write_stdout(report.ranking(load(catalog_path), options.top))
+    :report(options) => rank_groups(options, load(catalog_path))
     :members(name) => list_members(name, load(catalog_path))
     :show(file) => show(file.path(), load_if_present(catalog_path) else Catalog([]))
     :sample(options) => write_samples(options.out.path(), options)
@@ -140,8 +141,17 @@ fn check_helpers(asked: [Helper], kept: [Helper]) {
   fail Refusal { message: "a catalog keeps the helpers that it was started with: {listed}" }
 }
 
-fn list_members(name: GroupName, sorted: Catalog) {
+fn check_group(name: GroupName, sorted: Catalog) {
   if name.group >= sorted.founders.size { fail Refusal { message: "there's no group {name}" } }
+}
+
+fn rank_groups(options: ReportOptions, sorted: Catalog) {
+  if options.since is some(name) { check_group(name, sorted) }
+  io.write_stdout(report.ranking(sorted, options.top, options.since))
+}
+
+fn list_members(name: GroupName, sorted: Catalog) {
+  check_group(name, sorted)
   io.write_stdout(report.members(sorted, name))
 }
 

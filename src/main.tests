@@ -423,6 +423,33 @@ test "report and members read what add saved" with scenarios {
   })
 }
 
+test "--since brings back the flags that a late dump cleared, and saves nothing" with scenarios {
+  with_tool(() => {
+    expect run_command("add monday").exit_code == 0
+    expect heading(run_command("add tuesday/4")) == "4 dumps in 3 groups, 1 new"
+    expect heading(run_command("add tuesday")) == "6 dumps in 3 groups, 0 new"
+    saved = read_file_bytes("dumpsort.catalog")
+
+    expect run_command("report --since G2") == CommandResult { stdout: after_tuesday }
+    expect run_command("report --since G1 --top 0").stdout
+        .lines()
+        .filter(line => line.contains(". G"))
+      == ["1. G2  3 dumps (50.0%)  NEW", "3. G3  1 dump (16.7%)  NEW"]
+    expect read_file_bytes("dumpsort.catalog") == saved
+  })
+}
+
+test "--since can name the last group, and none after it" with scenarios {
+  with_tool(() => {
+    expect run_command("add monday").exit_code == 0
+    expect run_command("report --since G2 --top 0")
+      == CommandResult { stdout: "3 dumps in 2 groups, 0 new\n" }
+    expect run_command("report --since G3")
+      == CommandResult { exit_code: 2, stderr: "dumpsort: there's no group G3\n" }
+    expect run_command("report --since G0").exit_code == 2
+  })
+}
+
 test "show decodes a dump, and knows it under another name" with scenarios {
   with_tool(() => {
     write_file("copy", read_file_bytes("monday/late/3") else panic("it was written"))

@@ -108,15 +108,19 @@ fn typicality(member: Member, stack_counts: [Int]) -> (Bool, Int) {
   (not member.is_replaced, stack_counts[member.stack])
 }
 
-// With a `top`, only that many of the largest groups are listed, along with every new one.
-pub fn ranking(sorted: Catalog, top: Size?) -> Text {
+// With a `top`, only that many of the largest groups are listed, along with every new one. With
+// `since`, the new ones are those numbered above it, and not those that the catalog has as new.
+pub fn ranking(sorted: Catalog, top: Size?, since: GroupName? = none) -> Text {
+  require if since is some(name) { name.group < sorted.founders.size }
+
   total = sorted.members.size
   groups = sorted.founders.size
+  first_new = since.map(name => name.group + 1) else sorted.first_new_group
   var out = "{total.with_noun("dump", "dumps")} in {groups.with_noun("group", "groups")}"
-  out.add(", {(groups - sorted.first_new_group).with_commas()} new\n")
+  out.add(", {(groups - first_new).with_commas()} new\n")
 
   for rank, summary in ranked(sorted) {
-    is_new = summary.group >= sorted.first_new_group
+    is_new = summary.group >= first_new
     if rank >= (top else groups) and not is_new { continue }
 
     name = GroupName { group: summary.group }

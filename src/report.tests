@@ -47,6 +47,7 @@ type Top = Size where it <= 4
 test "the printed ranking agrees with the lists of members" (
   batches: List<List<Letters>>,
   top: Top?,
+  since: Top?,
 ) {
   var sorted = Catalog([]), stacks = List<List<Frame>>(), old_groups = 0
   for batch in batches {
@@ -59,6 +60,13 @@ test "the printed ranking agrees with the lists of members" (
     }
 
     sorted.add(arrivals)
+  }
+
+  // The command refuses a group that doesn't exist.
+  var last_seen: GroupName? = none
+  if since is some(group) and group < sorted.founders.size {
+    last_seen = GroupName { group }
+    old_groups = group + 1
   }
 
   // A dump's path is its position in `stacks`.
@@ -80,7 +88,7 @@ test "the printed ranking agrees with the lists of members" (
     expected.push("   typical: {commonest_first[0]} (abort)")
   }
 
-  printed = ranking(sorted, top.map(most => Size(most)))
+  printed = ranking(sorted, top.map(most => Size(most)), last_seen)
   expect printed.lines().filter(line => line != "" and not line.contains("stack:")).join("\n")
     == expected.join("\n")
 }
