@@ -407,6 +407,14 @@ test "each of a catalog's helpers is skipped, by add and by show, and none can b
   })
 }
 
+test "a first add of a mistyped folder doesn't fix the helpers" with scenarios {
+  with_tool(() => {
+    expect run_command("add mondya").exit_code == 1
+    expect run_command("add monday --helper app+0x61").exit_code == 0
+    expect signature_line("monday/1") == "signature: app+0x78 < app+0x6d"
+  })
+}
+
 test "report and members read what add saved" with scenarios {
   with_tool(() => {
     expect run_command("report") == CommandResult {
