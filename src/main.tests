@@ -7,7 +7,7 @@ import server/scenarios {
   write_file,
 }
 import ./dump { Fault }
-import ./fixtures { Letter, module_name }
+import ./fixtures { Letter, frames, module_name }
 import ./modules { Module }
 import ./wren { Process }
 
@@ -415,6 +415,43 @@ test "a first add of a mistyped folder doesn't fix the helpers" with scenarios {
   })
 }
 
+// `kept` is what the helpers leave of the stack "klm".
+table Naming | options: Str                          | kept: Str {
+  nothing    | ""                                    | "klm"
+  k          | "--helper app+0x6b"                   | "lm"
+  k_and_l    | "--helper app+0x6b --helper app+0x6c" | "m"
+}
+
+data Attempt { naming: Naming, is_mistyped: Bool }
+type Attempts = List<Attempt> where it.size <= 5
+
+test "helpers can be changed until a dump has been sorted, and never after" (attempts: Attempts)
+    with scenarios {
+  with_tool(() => {
+    var helpers = Naming.nothing, dumps = 0
+    for id, attempt in attempts {
+      write_file("{id}", dump_of("klm", id: u64(id)))
+      place = if attempt.is_mistyped { "typo" } else { "{id}" }
+      exit_code = run_command("add {place} {attempt.naming.options}").exit_code
+
+      if attempt.naming is not :nothing and dumps == 0 { helpers = attempt.naming }
+      if attempt.naming is not :nothing and attempt.naming != helpers {
+        expect exit_code == 2
+      } else if attempt.is_mistyped {
+        expect exit_code == 1
+      } else {
+        expect exit_code == 0
+        dumps += 1
+      }
+
+      sorted = saved_catalog()
+      expect sorted.members.size == dumps
+      expect sorted.stacks.all((stack, _) => stack == frames(helpers.kept))
+      expect sorted.helpers.map(helper => "--helper {helper}").join(" ") == helpers.options
+    }
+  })
+}
+
 test "report and members read what add saved" with scenarios {
   with_tool(() => {
     expect run_command("report") == CommandResult {
@@ -561,9 +598,12 @@ test "whatever fails below a folder, no dump is dropped in silence" with scenari
   })
 }
 
+fn saved_catalog() -> Catalog {
+  catalog_file.decode(read_file_bytes("dumpsort.catalog") else panic("the catalog is gone"))
+}
+
 fn saved_groups() -> Map<Text, Size> {
-  sorted =
-    catalog_file.decode(read_file_bytes("dumpsort.catalog") else panic("the catalog is gone"))
+  sorted = saved_catalog()
   Map.of(sorted.members.values(), member => (member.path, sorted.stacks.value_at(member.stack)))
 }
 
