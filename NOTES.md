@@ -16,6 +16,7 @@ None.
 6. A damaged file never crashes the sorter or keeps the other dumps from being sorted, and I am told
    about it.
 7. After an `add`, each dump that it read is listed, unmarked, under a path where it read it.
+8. All the dumps in a catalog were sorted with the same helpers, even when runs overlap.
 
 ## Other rules
 - In three cases, all depths of a recursion from one up land together, but the crash with no
@@ -56,8 +57,8 @@ None.
   folder by the order of the paths.
 - If two runs overlap while a file is moved or replaced, the one that saves last decides the path and
   the mark, even if it read the file first.
-- A catalog keeps the helpers that it was started with, and an `add` that names others is refused.
-  That's so even if its first `add` found no dumps.
+- An `add` that names helpers replaces those of a catalog with no dumps even if it finds none itself.
+  Only deleting such a catalog takes it back to having no helpers.
 - Every file below a folder is tried, whatever its name. Links to folders, links that leave the
   folder and pipes are reported as skipped. The catalog isn't, and nor is the hidden file of a save
   that didn't finish.

@@ -40,9 +40,10 @@ pub type Catalog {
 pub Catalog is Bytes { is_saved = true }
 
 // Every group still has its number and its founder. Every dump is still in the same group and at
-// the same place in the list, and only its path and its mark may differ.
+// the same place in the list, and only its path and its mark may differ. The helpers are the same,
+// unless no dump had been sorted with them.
 spec fn keeps(before: Catalog, after: Catalog) -> Bool {
-  after.helpers == before.helpers
+  (before.members.is_empty() or after.helpers == before.helpers)
     and after.founders.size >= before.founders.size
     and after.founders[..before.founders.size] == before.founders
     and after.stacks.size >= before.stacks.size
@@ -126,6 +127,12 @@ pub fn Catalog.group_of(self, digest: Digest) -> Size? {
   @stacks.value_at((try @members.get(digest)).stack)
 }
 
+// Once there's a dump, the helpers are fixed. With others, the same crash could land in a second
+// group.
+pub fn Catalog.offer_helpers(edit self, asked: [Helper]) {
+  if @members.is_empty() and not asked.is_empty() { @helpers = asked }
+}
+
 // Sorts the dumps that aren't in the catalog yet, and brings the paths of the rest up to date.
 pub fn Catalog.add(edit self, arrivals: [Arrival]) {
   claim every arrival in arrivals {
@@ -133,6 +140,7 @@ pub fn Catalog.add(edit self, arrivals: [Arrival]) {
   }
 
   claim every digest, _ in old @members { @group_of(digest) == (old self).group_of(digest) }
+  claim @helpers == old @helpers
 
   // Each dump that arrived is listed, unmarked, under a path at which it did.
   claim every arrival in arrivals {

@@ -15,8 +15,9 @@ const max_unchecked_size = 1 << 20
 
 pub data Skipped { path: Path, reason: Text }
 
-// Every file that was found is in one of the two lists, apart from the program's own.
-pub data Batch { arrivals: List<Arrival> = [], skipped: List<Skipped> = [] }
+// Every file that was found is in one of the two lists, apart from the program's own. The
+// signatures were taken with `helpers`.
+pub data Batch { helpers: List<Helper>, arrivals: List<Arrival> = [], skipped: List<Skipped> = [] }
 
 // `below` is its path from the place that the command line named.
 data Found { below: Text, path: Path }
@@ -26,7 +27,7 @@ type Outcome = arrived(Arrival) | skipped(Skipped)
 // Reads each file, and all that's below each folder. A file that can't be read doesn't stop the
 // rest.
 pub fn read_batch(places: [Path], helpers: [Helper], catalog_path: Path) -> Batch {
-  var batch = Batch {}, files = List<Path>()
+  var batch = Batch { helpers }, files = List<Path>()
   for place in places {
     found = find_files(place, edit batch.skipped) catch e {
       batch.skipped.push(Skipped { path: place, reason: "{e.reason}" })

@@ -29,7 +29,7 @@ type Command =
 type Paths = List<cli.File> where it.size > 0
 
 data AddOptions {
-  helpers: List<Helper>,  // in a new catalog, also skip this MODULE or MODULE+0xOFFSET
+  helpers: List<Helper>,  // in an empty catalog, also skip this MODULE or MODULE+0xOFFSET
   top: Size?,             // list only the N largest groups, and the new ones
 }
 
@@ -92,11 +92,10 @@ fn add(places: [Path], options: AddOptions, catalog_path: Path) -> u8 {
   claim before add_to_saved(saved, _, _) { name_skipped(saved) called }
 
   loop {
-    helpers = load_if_present(catalog_path)?.helpers else options.helpers
-    check_helpers(options.helpers, helpers)
+    helpers = helpers_to_use(options.helpers, load_if_present(catalog_path) else Catalog([]))
     batch = intake.read_batch(places, helpers, catalog_path)
     name_skipped(batch)
-    sorted = add_to_saved(batch, helpers, catalog_path) catch OtherHelpers { continue }
+    sorted = add_to_saved(batch, options.helpers, catalog_path) catch OtherHelpers { continue }
 
     io.write_stdout(report.ranking(sorted, options.top))
     return if batch.skipped.is_empty() { exit_ok } else { exit_some_skipped }
@@ -109,18 +108,27 @@ fn name_skipped(batch: Batch) {
   }
 }
 
-// While the dumps were being read, another run started the catalog with other helpers.
+// While the dumps were being read, another run gave the catalog other helpers.
 data OtherHelpers {}
 
 // Other runs wait their turn, and the file is replaced whole or not at all.
-fn add_to_saved(batch: Batch, helpers: [Helper], catalog_path: Path) -> Catalog {
+fn add_to_saved(batch: Batch, asked: [Helper], catalog_path: Path) -> Catalog {
   claim never uses files except [io.update]
   claim io.update.calls.size <= 1
 
-  var sorted = Catalog(helpers)
+  // A batch goes only into a catalog that has the helpers that it was read with.
+  claim before Catalog.add(into, arrivals) {
+    into.helpers == batch.helpers and arrivals == batch.arrivals
+  }
+
+  var sorted = Catalog(batch.helpers)
   io.update(catalog_path, saved => {
-    sorted = if saved is some(file) { catalog_file.decode(file) } else { Catalog(helpers) }
-    if sorted.helpers != helpers { fail OtherHelpers {} }
+    sorted = if saved is some(file) { catalog_file.decode(file) } else { Catalog(batch.helpers) }
+
+    // This offers what was asked for, and not the batch's helpers, which may be ones that the
+    // catalog has since given up.
+    sorted.offer_helpers(asked)
+    if sorted.helpers != batch.helpers { fail OtherHelpers {} }
     sorted.add(batch.arrivals)
     catalog_file.encode(sorted)
   })
@@ -134,9 +142,11 @@ fn load_if_present(catalog_path: Path) -> Catalog? {
   load(catalog_path) catch io.Error { reason: :missing, .. } { none }
 }
 
-// With other helpers, a crash that's already in the catalog could land in a second group.
-fn check_helpers(asked: [Helper], kept: [Helper]) {
-  if asked.is_empty() or Set.of(asked) == Set.of(kept) { return }
+// Refuses helpers that the catalog doesn't have and won't take.
+fn helpers_to_use(asked: [Helper], take sorted: Catalog) -> List<Helper> {
+  sorted.offer_helpers(asked)
+  kept = sorted.helpers
+  if asked.is_empty() or Set.of(asked) == Set.of(kept) { return kept }
   listed = if kept.is_empty() { "none" } else { kept.map(helper => "{helper}").join(", ") }
   fail Refusal { message: "a catalog keeps the helpers that it was started with: {listed}" }
 }

@@ -534,6 +534,21 @@ test "two commands at once act as if one ran after the other" with scenarios {
   with_tool(() => check_concurrent(first.arguments, second.arguments))
 }
 
+table Overlapping | arguments: Str {
+  keeps_helpers   | "add monday"
+  other_helper    | "add tuesday --helper app+0x61"
+  mistyped        | "add mondya --helper app+0x62"
+}
+
+test "two adds to a catalog with helpers but no dumps act as if one ran after the other"
+    with scenarios {
+  (first, second) = (each(Overlapping.all), each(Overlapping.all))
+  with_tool(() => {
+    expect run_command("add mondya --helper app+0x6d").exit_code == 1
+    check_concurrent(first.arguments, second.arguments)
+  })
+}
+
 // This adds one dump, since one that the disk fails to read doesn't hold back the rest of a batch.
 test "whatever fails, the catalog is the old one or the new one" with scenarios {
   with_tool(() => {
