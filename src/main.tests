@@ -522,6 +522,14 @@ test "show decodes a dump, and knows it under another name" with scenarios {
   })
 }
 
+test "show doesn't take a mistyped catalog for an empty one" with scenarios {
+  with_tool(() => {
+    expect run_command("add monday").exit_code == 0
+    expect run_command("show monday/1 --catalog typo.catalog")
+      == CommandResult { exit_code: 2, stderr: "dumpsort: typo.catalog: no such file or folder\n" }
+  })
+}
+
 table Concurrent | arguments: Str {
   monday         | "add monday"
   tuesday        | "add tuesday"
