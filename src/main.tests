@@ -530,6 +530,16 @@ test "show doesn't take a mistyped catalog for an empty one" with scenarios {
   })
 }
 
+test "no command answers from a catalog that was named and is missing" with scenarios {
+  command = each("report", "report --since G1", "members G1", "show monday/1")
+  name = each("typo.catalog", "gone/all", "dumpsort.catalog")
+  with_tool(() => {
+    expect run_command("{command} --catalog {name}")
+      == CommandResult { exit_code: 2, stderr: "dumpsort: {name}: no such file or folder\n" }
+    expect read_file_bytes(name) is none
+  })
+}
+
 table Concurrent | arguments: Str {
   monday         | "add monday"
   tuesday        | "add tuesday"
