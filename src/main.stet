@@ -62,7 +62,7 @@ data Refusal { message: Text }
 fn main() -> u8 {
   options = cli.read<Options>("dumpsort") catch e { return cli.report(e) }
   catalog_path: Path = if options.catalog is some(file) { file.path() } else { "dumpsort.catalog" }
-  run(options.command, catalog_path) catch e {
+  run(options.command, catalog_path, is_catalog_named: options.catalog is not none) catch e {
     complain(match e {
       io.Error(error) => error.unquoted()
       Unusable(problem) => "{catalog_path.display()}: {problem.message}"
@@ -75,12 +75,13 @@ fn main() -> u8 {
 
 fn complain(message: Str) { Log.line("dumpsort: {system.unquoted_line(message)}") }
 
-fn run(command: Command, catalog_path: Path) -> u8 {
+fn run(command: Command, catalog_path: Path, is_catalog_named: Bool) -> u8 {
   match command {
     :add(paths, options) => return add(paths.map(file => file.path()), options, catalog_path)
     :report(options) => rank_groups(options, load(catalog_path))
     :members(name) => list_members(name, load(catalog_path))
-    :show(file) => show(file.path(), load_if_present(catalog_path) else Catalog([]))
+    :show(file) if is_catalog_named => show(file.path(), load(catalog_path))
+    :show(file) => show(file.path(), load_or_empty(catalog_path))
     :sample(options) => write_samples(options.out.path(), options)
   }
 
@@ -92,7 +93,7 @@ fn add(places: [Path], options: AddOptions, catalog_path: Path) -> u8 {
   claim before add_to_saved(saved, _, _) { name_skipped(saved) called }
 
   loop {
-    helpers = helpers_to_use(options.helpers, load_if_present(catalog_path) else Catalog([]))
+    helpers = helpers_to_use(options.helpers, load_or_empty(catalog_path))
     batch = intake.read_batch(places, helpers, catalog_path)
     name_skipped(batch)
     sorted = add_to_saved(batch, options.helpers, catalog_path) catch OtherHelpers { continue }
@@ -138,8 +139,8 @@ fn add_to_saved(batch: Batch, asked: [Helper], catalog_path: Path) -> Catalog {
 
 fn load(catalog_path: Path) -> Catalog { catalog_file.decode(io.read(catalog_path)) }
 
-fn load_if_present(catalog_path: Path) -> Catalog? {
-  load(catalog_path) catch io.Error { reason: :missing, .. } { none }
+fn load_or_empty(catalog_path: Path) -> Catalog {
+  load(catalog_path) catch io.Error { reason: :missing, .. } { Catalog([]) }
 }
 
 // Refuses helpers that the catalog doesn't have and won't take.
