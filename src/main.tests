@@ -640,6 +640,107 @@ fn saved_groups() -> Map<Text, Size> {
   Map.of(sorted.members.values(), member => (member.path, sorted.stacks.value_at(member.stack)))
 }
 
+// A crash at this offset in app, called from app+0x0. A bad write happens in libc+0x40 below it.
+fn crash_at(offset: u32, fault: Fault, id: u64) -> List<u8> {
+  app = Module { name: module_name("app"), base: 0x100_0000 * u32(2 * id + 1), size: 0x1_0000 }
+  libc = Module { name: module_name("libc"), base: app.base + 0x100_0000, size: 0x1_0000 }
+  var calls: List<u32> = [app.base + offset, app.base]
+  if fault is :bad_write { calls.insert(0, libc.base + 0x40) }
+  wren.write_dump(Process { crash_id: id, fault, modules: [app, libc], calls })
+}
+
+test "a week of slips, moves and late dumps" with scenarios {
+  scenarios.run(main, autostart: false, () => {
+    write_file("monday/a.dmp", crash_at(0x1000, :bad_write, id: 1))
+    write_file("monday/b.dmp", crash_at(0x1000, :bad_write, id: 2))
+    write_file("monday/c.dmp", crash_at(0x2000, :divide_by_zero, id: 3))
+    expect run_command("add mondya") == CommandResult {
+      exit_code: 1,
+      stdout: "0 dumps in 0 groups, 0 new\n",
+      stderr: "dumpsort: skipped mondya: no such file or folder\n",
+    }
+
+    first = """
+      3 dumps in 2 groups, 2 new
+
+      1. G1  2 dumps (66.7%)  NEW
+         typical: monday/a.dmp (bad write)
+         stack:   app+0x1000 < app+0x0
+
+      2. G2  1 dump (33.3%)  NEW
+         typical: monday/c.dmp (divide by zero)
+         stack:   app+0x2000 < app+0x0
+
+      """
+
+    expect run_command("add monday --helper libc+0x40") == CommandResult { stdout: first }
+    expect run_command("show monday/a.dmp --catalog typo.catalog")
+      == CommandResult { exit_code: 2, stderr: "dumpsort: typo.catalog: no such file or folder\n" }
+
+    write_file("archive/c.dmp", crash_at(0x2000, :divide_by_zero, id: 3))
+    expect run_command("add archive")
+      == CommandResult { stdout: first.replace("monday/c.dmp", "archive/c.dmp") }
+
+    write_file("monday/a.dmp", crash_at(0x3000, :bad_read, id: 4))
+    replaced = """
+      4 dumps in 3 groups, 1 new
+
+      1. G1  2 dumps (50.0%)
+         typical: monday/b.dmp (bad write)
+         stack:   app+0x1000 < app+0x0
+
+      2. G2  1 dump (25.0%)
+         typical: archive/c.dmp (divide by zero)
+         stack:   app+0x2000 < app+0x0
+
+      3. G3  1 dump (25.0%)  NEW
+         typical: monday/a.dmp (bad read)
+         stack:   app+0x3000 < app+0x0
+
+      """
+
+    expect run_command("add monday/a.dmp") == CommandResult { stdout: replaced }
+    expect run_command("members G1")
+      == CommandResult { stdout: "monday/a.dmp [replaced]\nmonday/b.dmp\n" }
+
+    write_file("late/a.dmp", crash_at(0x1000, :bad_write, id: 1))
+    write_file("late/e.dmp", crash_at(0x1000, :bad_write, id: 5))
+    late = """
+      5 dumps in 3 groups, 0 new
+
+      1. G1  3 dumps (60.0%)
+         typical: late/a.dmp (bad write)
+         stack:   app+0x1000 < app+0x0
+
+      2. G2  1 dump (20.0%)
+         typical: archive/c.dmp (divide by zero)
+         stack:   app+0x2000 < app+0x0
+
+      3. G3  1 dump (20.0%)
+         typical: monday/a.dmp (bad read)
+         stack:   app+0x3000 < app+0x0
+
+      """
+
+    expect run_command("add late") == CommandResult { stdout: late }
+
+    since = """
+      5 dumps in 3 groups, 2 new
+
+      2. G2  1 dump (20.0%)  NEW
+         typical: archive/c.dmp (divide by zero)
+         stack:   app+0x2000 < app+0x0
+
+      3. G3  1 dump (20.0%)  NEW
+         typical: monday/a.dmp (bad read)
+         stack:   app+0x3000 < app+0x0
+
+      """
+
+    expect run_command("report --since G1 --top 0") == CommandResult { stdout: since }
+  })
+}
+
 test "sample writes dumps that can be read" with scenarios {
   with_tool(() => {
     expect run_command("sample --out d --count 2 --seed 7") == CommandResult {}

@@ -27,13 +27,14 @@ def write_dump(path, functions, fault=BAD_READ):
         file.write(body + struct.pack("<I", zlib.crc32(body)))
 
 
-def add(folder, expected):
+def add(folder, expected, catalog=None):
     start = time.monotonic()
-    command = [os.environ["PROGRAM"], "add", folder, "--catalog", folder + ".catalog"]
+    command = [os.environ["PROGRAM"], "add", folder, "--catalog", catalog or folder + ".catalog"]
     result = subprocess.run(command, capture_output=True, text=True, check=True, timeout=60)
     heading = result.stdout.partition("\n")[0]
     print(f"{folder}: {heading}, in {time.monotonic() - start:.2f} s")
     assert heading.startswith(expected), f"expected {expected}"
+    return result.stdout
 
 
 # Every dump faults in the same function and starts a group, so only the index saves comparing each
@@ -42,6 +43,16 @@ os.mkdir("distinct")
 for n in range(DUMPS):
     write_dump(f"distinct/{n}", [0, 100 + 2 * n, 101 + 2 * n] + rng.sample(range(1, 100), 13))
 add("distinct", f"{DUMPS:,} dumps in {DUMPS:,} groups")
+
+# Every dump is replaced by another at its path, and is then found again where it was moved to.
+os.rename("distinct", "moved")
+os.mkdir("distinct")
+for n in range(DUMPS):
+    write_dump(f"distinct/{n}", [1])
+heading = f"{2 * DUMPS:,} dumps in {DUMPS + 1:,} groups, 1 new"
+assert add("distinct", heading).count(" [replaced] ") == DUMPS
+ranking = add("moved", heading, "distinct.catalog")
+assert ranking.count("typical: moved/") == DUMPS and "[replaced]" not in ranking
 
 # The index's worst case: no frame is rare.
 os.mkdir("common")
