@@ -560,6 +560,7 @@ table Overlapping | arguments: Str {
 
 test "two adds to a catalog with helpers but no dumps act as if one ran after the other"
     with scenarios {
+  set_time_limit(120s)
   (first, second) = (each(Overlapping.all), each(Overlapping.all))
   with_tool(() => {
     expect run_command("add mondya --helper app+0x6d").exit_code == 1
