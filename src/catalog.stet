@@ -214,13 +214,18 @@ fn Catalog.follow_files(edit self, arrivals: [Arrival]) {
   claim identical(self, Catalog { ..old self, members: @members })
   claim @members.size == old @members.size
   claim every digest, _ in @members { (old @members).has(digest) }
+  claim every digest, member in old @members { follows(arrivals, digest, member, @members[digest]) }
   claim every arrival in arrivals {
     if @members.get(arrival.digest) is some(member) {
       arrived_at(arrivals, arrival.digest, member.path) and not member.is_replaced
     }
+  } by {
+    if (old @members).get(arrival.digest) is some(was) {
+      prove found_path(arrivals, arrival.digest, was.path) is some(path)
+        and arrived_at(arrivals, arrival.digest, path)
+      prove follows(arrivals, arrival.digest, was, @members[arrival.digest])
+    }
   }
-
-  claim every digest, member in old @members { follows(arrivals, digest, member, @members[digest]) }
 
   var found_at = Map<Digest, Str>(), occupied = Set<Str>()
   for at, arrival in arrivals {

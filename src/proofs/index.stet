@@ -105,6 +105,7 @@ proof fn rare_frames_suffice(
   }
 
   if stack.is_empty() {
+    // A stack with no frames is similar only to itself.
     prove every other in index.added {
       if other != stack { between(stack, other) > max_similar }
     }

@@ -17,6 +17,7 @@ pub proof fn ignores_load_addresses(a: Dump, b: Dump, helpers: [Helper], bases: 
   prove every i in 0..a.calls.size {
     a.loaded.locate(a.calls[i]) == b.loaded.locate(b.calls[i])
   } by {
+    // This is the same fact for one address.
     modules.moving_keeps_frame(a.calls[i], a.loaded, b.calls[i], b.loaded, bases)
   }
 
