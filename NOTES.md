@@ -17,6 +17,12 @@ None.
    about it.
 7. After an `add`, each dump that it read is listed, unmarked, under a path where it read it.
 8. All the dumps in a catalog were sorted with the same helpers, even when runs overlap.
+9. Dumps with the same kind of fault, whose calls all have the same modules and names, are in the
+   same group, whatever their builds.
+10. All of a catalog's dumps of one build were sorted with the same names, even when runs overlap or
+    are killed. So a build's map never changes, and an unnamed build never gets one.
+11. No module has both a map and a helper that's given by offset.
+12. A `symbols` or an `add` that's refused saves nothing at all, and prints nothing on standard output.
 
 ## Other rules
 - In three cases, all depths of a recursion from one up land together, but the crash with no
@@ -39,8 +45,19 @@ None.
   twice. The machine stamps each crash with its own id, so two real crashes always differ.
 - A module's name has only letters, digits, `_`, `.` and `-`, as the format says. A dump that has any
   other, such as `libstdc++`, is skipped.
-- A frame is a module's name and an offset, so a group doesn't follow its code through a rebuild that
-  moves a function. Keep a catalog for each release.
+- A call that its build's map doesn't list is known by its module's name and its offset, whatever the
+  build. So a group doesn't follow such a function through a rebuild that moves it.
+- A call is named only if it's to the very offset that a map lists, and not to one inside a function.
+- In a map, a line may have spaces or tabs before and after its fields, but a comment's `#` has to be
+  the line's first character. Hexadecimal digits may be in either case. A module's name and size are
+  ones that a dump could give. A map with no build is refused by its file's name alone.
+- A build may be given no functions, and then has a map all the same. One that comes twice in a file,
+  or in one command, has been given twice, so it needs the same functions both times.
+- A call makes its build unnamed even if it's folded away or is too far out to be in the signature.
+- Once a build is unnamed, more of its dumps can be added without `--unnamed`.
+- A catalog from before there were maps takes them if it held no dumps. If it held any, it never does.
+- If another run changes the catalog's helpers or maps while an `add` reads, the `add` reads its dumps
+  again, and names again any files that it skips.
 - A frame is a function, so two faults at different places in one function aren't told apart. Nor are
   two kinds of fault with the same signature.
 - Folding erases everything between a function's outermost and innermost calls. A stack overflow
@@ -48,7 +65,8 @@ None.
 - A dump whose stack was overwritten is readable, and is sorted by the calls before the record whose
   link is broken. That record's own function isn't trusted.
 - In one `add`, commoner signatures are placed first, so the groups don't depend on the names or the
-  order of the files. They can depend on how the dumps were divided among runs.
+  order of the files. They can depend on how the dumps were divided among runs. Equally common ones go
+  in order of their frames: by module, then offsets before names, and names in byte order.
 - A signature that's equally close to two groups joins the older. Groups of equal size rank oldest
   first.
 - A group's typical dump is the first that was added with its commonest signature, so it can change.
