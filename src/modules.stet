@@ -37,6 +37,15 @@ pub Frame is Shown {
   fn text(self) -> Text { "{@module}+0x{Int(@offset).hex(1)}" }
 }
 
+// One release of a module, as far as a dump can tell them apart.
+pub data Build { module: ModuleName, size: u32 }
+
+pub Build is Ordered
+
+pub Build is Shown {
+  fn text(self) -> Text { "{@module} 0x{Int(@size).hex(1)}" }
+}
+
 pub data Module { name: ModuleName, base: u32, size: u32 }
 
 pub fn Module.end(self) -> Int { Int(@base) + Int(@size) }
