@@ -8,13 +8,22 @@ import bytes { Bytes }
 import ./distance { between, max_similar }
 import ./dump { Fault }
 import ./index { Index }
+import ./modules { Build }
 import ./signature { Helper, Signature }
+import ./symbols { BuildMap, Symbols }
 
 // The SHA-256 of a dump's file, which identifies the dump under any name.
 pub type Digest = [u8; 32]
 
-// A dump that has been read, and is waiting to be sorted.
-pub data Arrival { digest: Digest, path: Text, fault: Fault, signature: Signature }
+// A dump that has been read, and is waiting to be sorted. `unmapped` has the builds with no map in
+// which it has a call that isn't skipped.
+pub data Arrival {
+  digest: Digest,
+  path: Text,
+  fault: Fault,
+  signature: Signature,
+  unmapped: List<Build> = [],
+}
 
 // `stack` is the position of the dump's signature in the catalog's `stacks`. A dump is replaced
 // once another has been found at its path, and until it's found again itself.
@@ -27,6 +36,11 @@ pub type Catalog {
   pub readonly stacks: Map<Signature, Size> = Map(),  // The group of each signature.
   pub readonly members: Map<Digest, Member> = Map(),
   pub readonly first_new_group: Size = 0,
+  pub readonly symbols: Symbols = Symbols {},
+  pub readonly unnamed: Set<Build> = Set(),  // The builds that a dump was sorted without a map for.
+
+  // This is false if the first dumps were sorted by a release that didn't record their builds.
+  pub readonly knows_builds: Bool = false,
 }
   // Each member has one signature, and each signature has one group, which exists. A founder is in
   // the group that it started.
@@ -36,6 +50,7 @@ pub type Catalog {
   claim @first_new_group <= @founders.size
   claim every method { keeps(old self, self) }
   claim every method { places_well(old self, self) }
+  claim every method { keeps_names(old self, self) }
 
 pub Catalog is Bytes { is_saved = true }
 
@@ -55,6 +70,23 @@ spec fn keeps(before: Catalog, after: Catalog) -> Bool {
     and every i in 0..before.members.size {
       after.members.key_at(i) == before.members.key_at(i)
         and is_same_dump(before.members.value_at(i), after.members.value_at(i))
+    }
+}
+
+// No map changes, and an unnamed build stays so. Nothing gains a map that could have changed how a
+// dump was sorted: an unnamed build, a module with a helper that's given by offset, or any build at
+// all if the dumps' builds aren't known.
+spec fn keeps_names(before: Catalog, after: Catalog) -> Bool {
+  symbols.extends(before.symbols, after.symbols)
+    and (every build in before.unnamed { after.unnamed.has(build) })
+    and (before.members.is_empty() or after.knows_builds == before.knows_builds)
+    and every build, _ in after.symbols.maps {
+      before.symbols.maps.has(build)
+        or (not before.unnamed.has(build)
+          and (before.members.is_empty() or before.knows_builds)
+          and every helper in before.helpers {
+            helper.module != build.module or helper.offset is none
+          })
     }
 }
 
@@ -127,10 +159,68 @@ pub fn Catalog.group_of(self, digest: Digest) -> Size? {
   @stacks.value_at((try @members.get(digest)).stack)
 }
 
+pub type BadHelper = not_in_a_map(Helper) | offset_in_mapped_module(Helper)
+
 // Once there's a dump, the helpers are fixed. With others, the same crash could land in a second
 // group.
-pub fn Catalog.offer_helpers(edit self, asked: [Helper]) {
+pub fn Catalog.offer_helpers(edit self, asked: [Helper]) fails BadHelper {
+  claim if succeeds {
+    every helper in asked {
+      helper.offset is none or not @symbols.has_module(helper.module)
+    }
+  }
+
+  for helper in asked {
+    if helper.name is some(name) and not @symbols.has_function(helper.module, name) {
+      fail :not_in_a_map(helper)
+    }
+
+    if helper.offset is not none and @symbols.has_module(helper.module) {
+      fail :offset_in_mapped_module(helper)
+    }
+  }
+
   if @members.is_empty() and not asked.is_empty() { @helpers = asked }
+}
+
+pub table Unmappable | message: Str {
+  other_functions    | "it already has a map with other functions"
+  unknown_builds     | "the catalog holds dumps from before it recorded their builds"
+  unnamed            | "its dumps have been sorted without a map"
+  offset_helper      | "its module has a helper that's given by offset"
+}
+
+pub fn Catalog.add_map(edit self, map: BuildMap) fails Unmappable {
+  claim identical(self, Catalog { ..old self, symbols: @symbols })
+  claim if succeeds { @symbols.maps.has(map.build) }
+
+  if @symbols.maps.has(map.build) {
+    if @symbols.has_map(map) { return }
+    fail :other_functions
+  }
+
+  if not @members.is_empty() and not @knows_builds { fail :unknown_builds }
+  if @unnamed.has(map.build) { fail :unnamed }
+  if @helpers.any(helper => helper.module == map.build.module and helper.offset is not none) {
+    fail :offset_helper
+  }
+
+  @symbols.add(map)
+}
+
+// Returns each build that the dumps would make unnamed though its module has a map, with the path
+// of the first dump that would.
+pub fn Catalog.forgotten_maps(self, arrivals: [Arrival]) -> Map<Build, Text> {
+  var forgotten = Map<Build, Text>(), seen = Set<Build>()
+  for arrival in arrivals {
+    for build in arrival.unmapped {
+      if @unnamed.has(build) or seen.has(build) { continue }
+      seen.add(build)
+      if @symbols.has_module(build.module) { forgotten[build] = arrival.path }
+    }
+  }
+
+  forgotten
 }
 
 // Sorts the dumps that aren't in the catalog yet, and brings the paths of the rest up to date.
@@ -141,6 +231,10 @@ pub fn Catalog.add(edit self, arrivals: [Arrival]) {
 
   claim every digest, _ in old @members { @group_of(digest) == (old self).group_of(digest) }
   claim @helpers == old @helpers
+  claim identical(@symbols, old @symbols)
+  claim every arrival in arrivals {
+    every build in arrival.unmapped { @unnamed.has(build) }
+  }
 
   // Each dump that arrived is listed, unmarked, under a path at which it did.
   claim every arrival in arrivals {
@@ -176,6 +270,8 @@ pub fn Catalog.add(edit self, arrivals: [Arrival]) {
     any arrival in arrivals { arrival.signature == @stacks.key_at(position) }
   }
 
+  if @members.is_empty() { @knows_builds = true }
+  add_unmapped(edit @unnamed, arrivals)
   @follow_files(arrivals)
 
   commonest = @commonest_first(arrivals)
@@ -207,6 +303,15 @@ pub fn Catalog.add(edit self, arrivals: [Arrival]) {
     stack = @place(arrival.signature, edit index)
     @members[arrival.digest] = Member { path: arrival.path, fault: arrival.fault, stack }
   }
+}
+
+fn add_unmapped(edit unnamed: Set<Build>, arrivals: [Arrival]) {
+  claim every build in old unnamed { unnamed.has(build) }
+  claim every arrival in arrivals {
+    every build in arrival.unmapped { unnamed.has(build) }
+  }
+
+  for arrival in arrivals { unnamed.extend(arrival.unmapped) }
 }
 
 // Moves each known dump to where it was found, or marks it if only another was found in its place.
@@ -270,7 +375,7 @@ fn Catalog.commonest_first(self, arrivals: [Arrival]) -> List<Signature> {
   }
 
   var counted = counts.into_list()
-  counted.sort_by(((signature, count)) => (-count, signature[..]))
+  counted.sort_with((a, b) => a.1 > b.1 or (a.1 == b.1 and @symbols.is_before(a.0, b.0)))
   counted.map(((signature, _)) => signature)
 }
 

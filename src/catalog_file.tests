@@ -3,6 +3,7 @@ import ./catalog { Arrival }
 import ./fixtures { Letter, generated_frames, module_name }
 import ./modules { ModuleName }
 import ./signature { Helper }
+import ./symbols
 
 type Letters = List<Letter> where it.size <= 5
 
@@ -80,4 +81,11 @@ test "a catalog from the first release still has its groups" {
       ("b/2-000001.dmp", 1),
       ("b/2-000002.dmp", 0),
     ]
+}
+
+test "a catalog from the first release refuses every map, even after more dumps" {
+  var sorted = decode(first_release)
+  sorted.add([Arrival { digest: sha256.sha256(""), path: "", fault: :abort, signature: [] }])
+  sorted = decode(encode(sorted))
+  expect sorted.add_map(symbols.parse("module other 0x1")[0]) fails :unknown_builds
 }

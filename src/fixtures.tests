@@ -11,7 +11,7 @@ pub fn module_name(name: Str) -> ModuleName {
 
 // Spells a stack with a letter for each function, starting from the fault.
 pub fn frames(letters: [u8]) -> List<Frame> {
-  letters.map(letter => Frame { module: module_name("app"), offset: letter })
+  letters.map(letter => Frame { module: module_name("app"), number: letter })
 }
 
 pub fn generated_frames(letters: [Letter]) -> List<Frame> {

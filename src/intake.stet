@@ -8,6 +8,7 @@ import sha256
 import ./catalog { Arrival, Digest }
 import ./dump { Dump, Unreadable }
 import ./signature { Helper }
+import ./symbols { Symbols }
 
 // Damage can leave a file of any size, and running out of memory would end the whole run. So a file
 // that's larger than this isn't held in memory until its checksum is known to be right.
@@ -16,8 +17,13 @@ const max_unchecked_size = 1 << 20
 pub data Skipped { path: Path, reason: Text }
 
 // Every file that was found is in one of the two lists, apart from the program's own. The
-// signatures were taken with `helpers`.
-pub data Batch { helpers: List<Helper>, arrivals: List<Arrival> = [], skipped: List<Skipped> = [] }
+// signatures were taken with `helpers` and `symbols`.
+pub data Batch {
+  helpers: List<Helper>,
+  symbols: Symbols,
+  arrivals: List<Arrival> = [],
+  skipped: List<Skipped> = [],
+}
 
 // `below` is its path from the place that the command line named.
 data Found { below: Text, path: Path }
@@ -26,8 +32,8 @@ type Outcome = arrived(Arrival) | skipped(Skipped)
 
 // Reads each file, and all that's below each folder. A file that can't be read doesn't stop the
 // rest.
-pub fn read_batch(places: [Path], helpers: [Helper], catalog_path: Path) -> Batch {
-  var batch = Batch { helpers }, files = List<Path>()
+pub fn read_batch(places: [Path], helpers: [Helper], known: Symbols, catalog_path: Path) -> Batch {
+  var batch = Batch { helpers, symbols: known }, files = List<Path>()
   for place in places {
     found = find_files(place, edit batch.skipped) catch e {
       batch.skipped.push(Skipped { path: place, reason: "{e.reason}" })
@@ -37,7 +43,7 @@ pub fn read_batch(places: [Path], helpers: [Helper], catalog_path: Path) -> Batc
     for file in found { files.push(file.path) }
   }
 
-  for outcome in cores.map(files, file => read_outcome(file, helpers)) {
+  for outcome in cores.map(files, file => read_outcome(file, helpers, known)) {
     match outcome {
       :arrived(arrival) => batch.arrivals.push(arrival)
       :skipped(skipped) => batch.skipped.push(skipped)
@@ -110,8 +116,8 @@ fn look_up(folder: io.Folder, name: Str) -> io.Stat {
   folder.stat(name) else fail folder.error(name, :missing)
 }
 
-fn read_outcome(path: Path, helpers: [Helper]) -> Outcome {
-  :arrived(read_arrival(path, helpers)) catch e {
+fn read_outcome(path: Path, helpers: [Helper], known: Symbols) -> Outcome {
+  :arrived(read_arrival(path, helpers, known)) catch e {
     reason = match e {
       io.Error(error) => "{error.reason}"
       Unreadable(problem) => Text(problem.message)
@@ -121,13 +127,14 @@ fn read_outcome(path: Path, helpers: [Helper]) -> Outcome {
   }
 }
 
-fn read_arrival(path: Path, helpers: [Helper]) -> Arrival {
+fn read_arrival(path: Path, helpers: [Helper], known: Symbols) -> Arrival {
   (crash, digest) = read_dump(path)
   Arrival {
     digest,
     path: path.display(),
     fault: crash.fault,
-    signature: signature.of(crash, helpers),
+    signature: signature.of(crash, helpers, known),
+    unmapped: signature.unmapped_builds(crash, helpers, known),
   }
 }
 

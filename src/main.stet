@@ -4,13 +4,15 @@
 import cli
 import io
 import system
-import ./catalog { Catalog }
+import ./catalog { BadHelper, Catalog }
 import ./catalog_file { Unusable }
 import ./dump
 import ./intake { Batch }
+import ./modules { Build }
 import ./report { GroupName }
 import ./samples
 import ./signature { Helper }
+import ./symbols { BuildMap, Symbols }
 import ./wren
 
 // Groups crash dumps by their likely cause.
@@ -24,13 +26,16 @@ type Command =
   | report(ReportOptions)          // rank the groups again
   | members(group: GroupName)      // list the dumps in a group
   | show(dump: cli.File)           // decode one dump, and say which group it's in
+  | symbols(maps: List<cli.File>)  // keep these symbol maps, and list the builds that have one
   | sample(SampleOptions)          // make up some dumps to try this on
 
 type Paths = List<cli.File> where it.size > 0
 
 data AddOptions {
-  helpers: List<Helper>,  // in an empty catalog, also skip this MODULE or MODULE+0xOFFSET
-  top: Size?,             // list only the N largest groups, and the new ones
+  // in an empty catalog, also skip this MODULE, MODULE+0xOFFSET or MODULE:FUNCTION
+  helpers: List<Helper>,
+  top: Size?,     // list only the N largest groups, and the new ones
+  unnamed: Bool,  // go ahead even if a build has no map while another of its module has one
 }
 
 data ReportOptions {
@@ -55,9 +60,12 @@ const exit_some_skipped: u8 = 1
 const exit_failed: u8 = 2
 
 // No other code changes a file, so none can save the catalog without taking turns with other runs.
-claim never uses files except [files.read, add_to_saved, write_samples]
+claim never uses files except [files.read, add_to_saved, add_maps_to_saved, write_samples]
 
 data Refusal { message: Text }
+
+// Each build that an add would have made unnamed, with the path of one of its dumps.
+data ForgottenMaps { dumps: Map<Build, Text> }
 
 fn main() -> u8 {
   options = cli.read<Options>("dumpsort") catch e { return cli.report(e) }
@@ -66,6 +74,12 @@ fn main() -> u8 {
     complain(match e {
       io.Error(error) => error.unquoted()
       Unusable(problem) => "{catalog_path.display()}: {problem.message}"
+      BadHelper(:not_in_a_map(helper)) => "none of the catalog's maps has {helper}"
+      BadHelper(:offset_in_mapped_module(helper)) => "{helper} is an offset in a module with a map"
+      ForgottenMaps(forgotten) => {
+        for build, path in forgotten.dumps { complain("{build} has no map, and {path} calls it") }
+        "nothing was added: give the maps to `dumpsort symbols`, or use --unnamed"
+      }
       Refusal(refusal) => refusal.message
     })
 
@@ -82,6 +96,7 @@ fn run(command: Command, catalog_path: Path, is_catalog_named: Bool) -> u8 {
     :members(name) => list_members(name, load(catalog_path))
     :show(file) if is_catalog_named => show(file.path(), load(catalog_path))
     :show(file) => show(file.path(), load_or_empty(catalog_path))
+    :symbols(files) => give_maps(files.map(file => file.path()), catalog_path)
     :sample(options) => write_samples(options.out.path(), options)
   }
 
@@ -93,10 +108,10 @@ fn add(places: [Path], options: AddOptions, catalog_path: Path) -> u8 {
   claim before add_to_saved(saved, _, _) { name_skipped(saved) called }
 
   loop {
-    helpers = helpers_to_use(options.helpers, load_or_empty(catalog_path))
-    batch = intake.read_batch(places, helpers, catalog_path)
+    (helpers, known) = helpers_and_symbols(options.helpers, load_or_empty(catalog_path))
+    batch = intake.read_batch(places, helpers, known, catalog_path)
     name_skipped(batch)
-    sorted = add_to_saved(batch, options.helpers, catalog_path) catch OtherHelpers { continue }
+    sorted = add_to_saved(batch, options, catalog_path) catch Outdated { continue }
 
     io.write_stdout(report.ranking(sorted, options.top))
     return if batch.skipped.is_empty() { exit_ok } else { exit_some_skipped }
@@ -109,17 +124,17 @@ fn name_skipped(batch: Batch) {
   }
 }
 
-// While the dumps were being read, another run gave the catalog other helpers.
-data OtherHelpers {}
+// While the dumps were being read, another run gave the catalog other helpers or maps.
+data Outdated {}
 
 // Other runs wait their turn, and the file is replaced whole or not at all.
-fn add_to_saved(batch: Batch, asked: [Helper], catalog_path: Path) -> Catalog {
+fn add_to_saved(batch: Batch, options: AddOptions, catalog_path: Path) -> Catalog {
   claim never uses files except [io.update]
   claim io.update.calls.size <= 1
 
-  // A batch goes only into a catalog that has the helpers that it was read with.
+  // A batch goes only into a catalog that has the helpers and the maps that it was read with.
   claim before Catalog.add(into, arrivals) {
-    into.helpers == batch.helpers and arrivals == batch.arrivals
+    into.helpers == batch.helpers and into.symbols == batch.symbols and arrivals == batch.arrivals
   }
 
   var sorted = Catalog(batch.helpers)
@@ -128,9 +143,55 @@ fn add_to_saved(batch: Batch, asked: [Helper], catalog_path: Path) -> Catalog {
 
     // This offers what was asked for, and not the batch's helpers, which may be ones that the
     // catalog has since given up.
-    sorted.offer_helpers(asked)
-    if sorted.helpers != batch.helpers { fail OtherHelpers {} }
+    sorted.offer_helpers(options.helpers)
+    if sorted.helpers != batch.helpers or sorted.symbols != batch.symbols { fail Outdated {} }
+    if not options.unnamed { check_maps(batch, sorted) }
     sorted.add(batch.arrivals)
+    catalog_file.encode(sorted)
+  })
+
+  sorted
+}
+
+fn check_maps(batch: Batch, sorted: Catalog) {
+  forgotten = sorted.forgotten_maps(batch.arrivals)
+  if not forgotten.is_empty() { fail ForgottenMaps { dumps: forgotten } }
+}
+
+fn give_maps(files: [Path], catalog_path: Path) {
+  var maps = List<BuildMap>()
+  for file in files { maps.append(read_maps(file)) }
+
+  sorted = if files.is_empty() { load(catalog_path) } else { add_maps_to_saved(maps, catalog_path) }
+  io.write_stdout(report.mapped_builds(sorted.symbols))
+}
+
+fn read_maps(path: Path) -> List<BuildMap> {
+  file = io.read(path)
+  symbols.parse(file) catch bad {
+    message = match bad {
+      :line(number, problem) => "{path.display()}:{number}: {problem.message}"
+      :no_builds => "{path.display()}: the map has no builds"
+    }
+
+    fail Refusal { message }
+  }
+}
+
+// If one map is refused, none is saved.
+fn add_maps_to_saved(maps: [BuildMap], catalog_path: Path) -> Catalog {
+  claim never uses files except [io.update]
+  claim io.update.calls.size <= 1
+
+  var sorted = Catalog([])
+  io.update(catalog_path, saved => {
+    sorted = if saved is some(file) { catalog_file.decode(file) } else { Catalog([]) }
+    for map in maps {
+      sorted.add_map(map) catch problem {
+        fail Refusal { message: "can't take a map for {map.build}: {problem.message}" }
+      }
+    }
+
     catalog_file.encode(sorted)
   })
 
@@ -143,11 +204,12 @@ fn load_or_empty(catalog_path: Path) -> Catalog {
   load(catalog_path) catch io.Error { reason: :missing, .. } { Catalog([]) }
 }
 
-// Refuses helpers that the catalog doesn't have and won't take.
-fn helpers_to_use(asked: [Helper], take sorted: Catalog) -> List<Helper> {
+// Returns what to read the dumps with. Refuses helpers that the catalog doesn't have and won't
+// take.
+fn helpers_and_symbols(asked: [Helper], take sorted: Catalog) -> (List<Helper>, Symbols) {
   sorted.offer_helpers(asked)
   kept = sorted.helpers
-  if asked.is_empty() or Set.of(asked) == Set.of(kept) { return kept }
+  if asked.is_empty() or Set.of(asked) == Set.of(kept) { return (kept, sorted.symbols) }
   listed = if kept.is_empty() { "none" } else { kept.map(helper => "{helper}").join(", ") }
   fail Refusal { message: "a catalog keeps the helpers that it was started with: {listed}" }
 }

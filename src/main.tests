@@ -742,6 +742,320 @@ test "a week of slips, moves and late dumps" with scenarios {
   })
 }
 
+// The dumps of `with_tool` are of the build app 0x1000.
+fn with_maps(scene: fn()) {
+  with_tool(() => {
+    write_file("app.map", "module app 0x1000\n0x79 zoom\n0x78 draw\n0x61 walk\n0x6d main\n")
+    write_file("again.map", "module app 0x1000\n0x6d main\n0x61 walk\n0x78 draw\n0x79 zoom\n")
+    write_file(
+      "other.map",
+      "module new 0x1\nmodule app 0x1000\n0x78 zoom\n0x79 draw\n0x61 walk\n0x6d main",
+    )
+    write_file("next.map", "module app 0x2000\n0x0 main\nmodule app 0x900\n")
+    scene()
+  })
+}
+
+fn expect_refused(arguments: Str, message: Str) {
+  before = read_file_bytes("dumpsort.catalog")
+  expect run_command(arguments) == CommandResult { exit_code: 2, stderr: "dumpsort: {message}\n" }
+  expect read_file_bytes("dumpsort.catalog") == before
+}
+
+test "symbols lists the builds by name and size, and changes no group or flag" with scenarios {
+  with_maps(() => {
+    expect_refused("symbols", "dumpsort.catalog: no such file or folder")
+    expect run_command("add monday").exit_code == 0
+    expect run_command("symbols") == CommandResult {}
+
+    listed = CommandResult { stdout: "app 0x900  0 functions\napp 0x2000  1 function\n" }
+    expect run_command("symbols next.map") == listed and run_command("symbols") == listed
+    expect run_command("report").stdout == after_monday
+  })
+}
+
+test "a build takes the same functions again, and a refused map saves nothing" with scenarios {
+  with_maps(() => {
+    write_file("bad.map", "module app 0x10\n\n0x10 f\n")
+    write_file("empty.map", "")
+    write_file("fewer.map", "module app 0x1000\n0x6d main\n")
+    others = "can't take a map for app 0x1000: it already has a map with other functions"
+    expect_refused("symbols app.map bad.map", "bad.map:3: the offset isn't below the module's size")
+    expect_refused("symbols app.map empty.map", "empty.map: the map has no builds")
+    expect_refused("symbols app.map gone.map", "gone.map: no such file or folder")
+    expect_refused("symbols app.map other.map", others)
+
+    expect run_command("symbols app.map").exit_code == 0
+    saved = read_file_bytes("dumpsort.catalog")
+    expect run_command("symbols again.map").stdout == "app 0x1000  4 functions\n"
+    expect read_file_bytes("dumpsort.catalog") == saved
+    expect_refused("symbols next.map other.map", others)
+    expect_refused("symbols fewer.map", others)
+  })
+}
+
+test "a map is too late once a call in its build has been sorted, unless it was skipped"
+    with scenarios {
+  with_maps(() => {
+    write_file("abort.map", "module libabort 0x1000\n0x21 die\n")
+    expect run_command("add monday").exit_code == 0
+    expect_refused(
+      "symbols app.map",
+      "can't take a map for app 0x1000: its dumps have been sorted without a map",
+    )
+    expect run_command("symbols abort.map").exit_code == 0
+    expect run_command("add monday --catalog skipped --helper app").exit_code == 0
+    expect run_command("symbols app.map --catalog skipped").exit_code == 0
+  })
+}
+
+test "equally common signatures go by their offsets, and then by their names' bytes"
+    with scenarios {
+  with_maps(() => {
+    write_file("m", "module app 0x1000\n0x61 b\n0x62 a\n0x63 Z\n")
+    for name in ["a", "b", "c", "z"] { write_file("d/{name}", dump_of(name)) }
+    expect run_command("symbols m").exit_code == 0
+    expect run_command("add d").stdout.lines().filter_map(line => line.strip_prefix("   stack:   "))
+      == ["app+0x7a", "app:Z", "app:a", "app:b"]
+  })
+}
+
+test "a named helper needs a map, and one that's given by offset can't have one" with scenarios {
+  with_maps(() => {
+    expect_refused("add monday --helper app:walk", "none of the catalog's maps has app:walk")
+    expect run_command("add typo --helper app+0x61").exit_code == 1
+    expect_refused(
+      "symbols app.map",
+      "can't take a map for app 0x1000: its module has a helper that's given by offset",
+    )
+
+    expect run_command("add typo --helper mylog").exit_code == 1
+    expect run_command("symbols app.map").exit_code == 0
+    expect_refused("add monday --helper app+0x61", "app+0x61 is an offset in a module with a map")
+    expect_refused("add monday --helper libc:walk", "none of the catalog's maps has libc:walk")
+    expect run_command("add monday --helper app:walk").exit_code == 0
+    expect signature_line("monday/1") == "signature: app:draw < app:main"
+  })
+}
+
+test "a map and another run at once act as if one ran after the other" with scenarios {
+  set_time_limit(120s)
+  other = each("add monday", "add typo --helper app+0x61", "symbols other.map")
+  with_maps(() => check_concurrent("symbols app.map", other))
+}
+
+test "wherever an add is paused or killed, a map comes before all of its dumps or is refused"
+    with scenarios {
+  is_killed = each(false, true)
+  with_maps(() => {
+    _ = run_interrupted("add monday/1", process => {
+      if is_killed { sim.kill(process) }
+      _ = run_command("symbols app.map")
+    })
+
+    expect run_command("add monday/1 tuesday/5").exit_code == 0
+    sorted = saved_catalog()
+    expect sorted.stacks.size == 1
+    expect sorted.founders[0][0].is_named == (sorted.symbols.maps.size == 1)
+  })
+}
+
+test "whatever fails, the catalog has all of the maps or none" with scenarios {
+  with_maps(() => check_all_or_nothing("symbols app.map next.map"))
+}
+
+const in_library: u32 = 0x100_0000
+
+// A crash in the build of app that has this size. A call is an offset in app, or with `in_library`
+// added, in a library. That's libnet for a bad read, and otherwise libc.
+fn release_dump(size: u32, fault: Fault, id: u64, calls: [u32]) -> List<u8> {
+  app = Module { name: module_name("app"), base: 0x200_0000 * u32(id), size }
+  name = module_name(if fault is :bad_read { "libnet" } else { "libc" })
+  library = Module { name, base: app.base + in_library, size: 0x1_0000 }
+  wren.write_dump(Process {
+    crash_id: id,
+    fault,
+    modules: [app, library],
+    calls: calls.map(call => app.base + call),
+  })
+}
+
+fn forgotten(lines: [Str]) -> Text {
+  lines.map(line => "{line} calls it\ndumpsort: ").join("")
+    + "nothing was added: give the maps to `dumpsort symbols`, or use --unnamed"
+}
+
+test "each forgotten build is named, and one that's already unnamed isn't refused again"
+    with scenarios {
+  with_maps(() => {
+    write_file("d/1", release_dump(0x3000, :abort, 1, [in_library, 0]))
+    write_file("d/2", release_dump(0x3000, :abort, 2, [0]))
+    write_file("d/3", release_dump(0x4000, :abort, 3, [0]))
+    expect run_command("add monday").exit_code == 0
+    expect run_command("symbols next.map").exit_code == 0
+    move_file("monday/1", "d/moved")
+    expect_refused("add d", forgotten([
+      "app 0x3000 has no map, and d/1",
+      "app 0x4000 has no map, and d/3",
+    ]))
+
+    expect run_command("add d/1 --unnamed").exit_code == 0
+    expect run_command("add d/2 tuesday").exit_code == 0
+    expect_refused("add d", forgotten(["app 0x4000 has no map, and d/3"]))
+  })
+}
+
+test "an add and a map for another build at once act as if one ran after the other" with scenarios {
+  with_maps(() => check_concurrent("add monday", "symbols next.map"))
+}
+
+test "calls with the same names land together, whatever their builds, bases and depths" (
+  inner: List<Letter>,
+  cycle: List<Letter>,
+  outer: List<Letter>,
+  fault: Fault,
+) with scenarios {
+  with_tool(() => {
+    var map = "module app 0x100\n"
+    for letter in "abcdef".bytes { map.add("0x{Int(letter).hex(1)} {Char(letter)}\n") }
+    map.add("module app 0x200\n")
+    for letter in "fedcba".bytes { map.add("0x{(199 - Int(letter)).hex(1)} {Char(letter)}\n") }
+    write_file("m", map)
+    write_file(
+      "old",
+      release_dump(0x100, fault, 1, (inner + cycle + outer).map(letter => u32(letter))),
+    )
+    deep = inner + cycle + cycle + outer
+    write_file("new", release_dump(0x200, fault, 2, deep.map(letter => 199 - u32(letter))))
+    expect run_command("symbols m").exit_code == 0
+    expect heading(run_command("add old new")) == "2 dumps in 1 group, 1 new"
+    expect saved_catalog().stacks.size == 1
+  })
+}
+
+test "a bug is followed into the next release" with scenarios {
+  scenarios.run(main, autostart: false, () => {
+    write_file(
+      "v1.map",
+      "module libc 0x10000\n0x40 memcpy\n\nmodule app 0x10000\n0x0 main\n0x1000 parse_header\n0x1040 draw_row\n0x2000 walk\n",
+    )
+    expect run_command("symbols v1.map")
+      == CommandResult { stdout: "app 0x10000  4 functions\nlibc 0x10000  1 function\n" }
+
+    (v1, v2, v3, memcpy) = (u32(0x10000), u32(0x10100), u32(0x10200), in_library + 0x40)
+    write_file("monday/a.dmp", release_dump(v1, :bad_write, 1, [memcpy, 0x1000, 0x2000, 0]))
+    write_file("monday/b.dmp", release_dump(v1, :bad_write, 2, [
+      memcpy,
+      0x1000,
+      0x2000,
+      0x2000,
+      0x2000,
+      0,
+    ]))
+    write_file("monday/c.dmp", release_dump(v1, :bad_write, 3, [memcpy, 0x1040, 0]))
+    write_file("monday/d.dmp", release_dump(v1, :bad_read, 4, [0x4000, in_library + 0x20, 0]))
+    monday = """
+      4 dumps in 3 groups, 3 new
+
+      1. G1  2 dumps (50.0%)  NEW
+         typical: monday/a.dmp (bad write)
+         stack:   app:parse_header < app:walk < app:main
+
+      2. G2  1 dump (25.0%)  NEW
+         typical: monday/d.dmp (bad read)
+         stack:   app+0x4000 < libnet+0x20 < app:main
+
+      3. G3  1 dump (25.0%)  NEW
+         typical: monday/c.dmp (bad write)
+         stack:   app:draw_row < app:main
+
+      """
+
+    expect run_command("add monday --helper libc:memcpy") == CommandResult { stdout: monday }
+
+    write_file("tuesday/e.dmp", release_dump(v2, :bad_write, 18, [
+      memcpy,
+      0x1040,
+      0x2040,
+      0x2040,
+      0x10,
+    ]))
+    write_file("tuesday/f.dmp", release_dump(v2, :divide_by_zero, 6, [0x1000, 0x2040, 0x10]))
+    write_file("tuesday/g.dmp", release_dump(v1, :bad_write, 7, [memcpy, 0x1040, 0]))
+    write_file("tuesday/h.dmp", release_dump(v2, :bad_write, 8, [memcpy, 0x3000, 0x10]))
+    expect_refused("add tuesday", forgotten(["app 0x10100 has no map, and tuesday/e.dmp"]))
+
+    write_file(
+      "v2.map",
+      "# release 2\r\nmodule app 0x10100\r\n0x2040\twalk\r\n0x1040 parse_header\r\n"
+        + "0x1000 load_font\r\n0x3000 draw_row\r\n0x10 main\r\nmodule libc 0x10000\r\n0x40 memcpy\r\n",
+    )
+    expect run_command("symbols v2.map") == CommandResult {
+      stdout: "app 0x10000  4 functions\napp 0x10100  5 functions\nlibc 0x10000  1 function\n",
+    }
+
+    tuesday = """
+      8 dumps in 4 groups, 1 new
+
+      1. G1  3 dumps (37.5%)
+         typical: monday/a.dmp (bad write)
+         stack:   app:parse_header < app:walk < app:main
+
+      2. G3  3 dumps (37.5%)
+         typical: monday/c.dmp (bad write)
+         stack:   app:draw_row < app:main
+
+      3. G2  1 dump (12.5%)
+         typical: monday/d.dmp (bad read)
+         stack:   app+0x4000 < libnet+0x20 < app:main
+
+      4. G4  1 dump (12.5%)  NEW
+         typical: tuesday/f.dmp (divide by zero)
+         stack:   app:load_font < app:walk < app:main
+
+      """
+
+    expect run_command("add tuesday") == CommandResult { stdout: tuesday }
+
+    // The tests' own writer has each fault 0x1c into its function.
+    shown = """
+      fault:     bad write at libc+0x5c
+      group:     G1
+      signature: app:parse_header < app:walk < app:main
+      modules:
+        0x24000000-0x24010100  app
+        0x25000000-0x25010000  libc
+      calls:
+        0x25000040  libc:memcpy
+        0x24001040  app:parse_header
+        0x24002040  app:walk
+        0x24002040  app:walk
+        0x24000010  app:main
+
+      """
+
+    expect run_command("show tuesday/e.dmp") == CommandResult { stdout: shown }
+
+    write_file("stray/i.dmp", release_dump(v3, :bad_write, 9, [memcpy, 0x1000, 0x2000, 0]))
+    stray = """
+      9 dumps in 5 groups, 1 new
+
+      5. G5  1 dump (11.1%)  NEW
+         typical: stray/i.dmp (bad write)
+         stack:   app+0x1000 < app+0x2000 < app+0x0
+
+      """
+
+    expect run_command("add stray --unnamed --top 0") == CommandResult { stdout: stray }
+
+    write_file("v3.map", "module app 0x10200\n0x0 main\n0x1000 parse_header\n")
+    expect_refused(
+      "symbols v3.map",
+      "can't take a map for app 0x10200: its dumps have been sorted without a map",
+    )
+  })
+}
+
 test "sample writes dumps that can be read" with scenarios {
   with_tool(() => {
     expect run_command("sample --out d --count 2 --seed 7") == CommandResult {}

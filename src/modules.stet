@@ -28,22 +28,27 @@ pub ModuleName is Shown {
   fn text(self) -> Text { @padded[..@padded.find_or_end(0)].utf8_lossy() }
 }
 
-// A place in the code, wherever its module was loaded.
-pub data Frame { module: ModuleName, offset: u32 }
+// A function, wherever its module was loaded. `number` is its offset, or if it's named, the number
+// that the catalog's Symbols have for its name. Holding the name itself would slow down every run.
+pub data Frame { module: ModuleName, is_named: Bool = false, number: u32 }
 
-pub Frame is Ordered, Bytes
-
-pub Frame is Shown {
-  fn text(self) -> Text { "{@module}+0x{Int(@offset).hex(1)}" }
-}
+pub Frame is Ordered
+pub Frame is Bytes { number as "offset" }
 
 // One release of a module, as far as a dump can tell them apart.
 pub data Build { module: ModuleName, size: u32 }
 
-pub Build is Ordered
+pub Build is Ordered, Bytes
 
 pub Build is Shown {
   fn text(self) -> Text { "{@module} 0x{Int(@size).hex(1)}" }
+}
+
+// A place in one build's code, wherever it was loaded.
+pub data Location { build: Build, offset: u32 }
+
+pub Location is Shown {
+  fn text(self) -> Text { "{@build.module}+0x{Int(@offset).hex(1)}" }
 }
 
 pub data Module { name: ModuleName, base: u32, size: u32 }
@@ -73,13 +78,14 @@ pub fn ModuleTable.of(take modules: List<Module>) -> ModuleTable? {
 }
 
 // Returns none for an address that is in no module.
-pub fn ModuleTable.locate(self, address: u32) -> Frame? {
-  // The answer is the module's name and the distance from its start, so the base plays no part.
+pub fn ModuleTable.locate(self, address: u32) -> Location? {
+  // The answer is the module's build and the distance from its start, so the base plays no part.
   claim every module in @modules {
     if module.base <= address < module.end() {
-      result is some(frame)
-        and frame.module == module.name
-        and frame.offset == address - module.base
+      result is some(found)
+        and found.build.module == module.name
+        and found.build.size == module.size
+        and found.offset == address - module.base
     }
   }
 
@@ -89,7 +95,10 @@ pub fn ModuleTable.locate(self, address: u32) -> Frame? {
 
   module = try @modules.get(@modules.partition_point(each => each.end() <= address))
   if address < module.base { return none }
-  Frame { module: module.name, offset: address - module.base }
+  Location {
+    build: Build { module: module.name, size: module.size },
+    offset: address - module.base,
+  }
 }
 
 spec fn is_inside(address: Int, module: Module) -> Bool {
@@ -117,7 +126,7 @@ pub spec fn moves_along(
   }
 }
 
-pub proof fn moving_keeps_frame(
+pub proof fn moving_keeps_location(
   from: u32,
   before: ModuleTable,
   to: u32,

@@ -5,8 +5,10 @@ import ./catalog { Catalog, Digest, Member }
 import ./dump { Dump }
 import ./modules { Frame }
 import ./signature
+import ./symbols { Symbols }
 
 const frames_shown = 5
+const nowhere = "an address in no module"
 
 // A group's name is G and its number, counting from 1.
 pub data GroupName { group: Size }
@@ -130,7 +132,8 @@ pub fn ranking(sorted: Catalog, top: Size?, since: GroupName? = none) -> Text {
 
     typical = summary.typical
     out.add("   typical: {listed_path(typical)} ({typical.fault.description})\n")
-    out.add("   stack:   {stack_line(sorted.stacks.key_at(typical.stack), frames_shown)}\n")
+    stack = sorted.stacks.key_at(typical.stack)
+    out.add("   stack:   {stack_line(stack, frames_shown, sorted.symbols)}\n")
   }
 
   out
@@ -153,12 +156,24 @@ pub fn members(sorted: Catalog, name: GroupName) -> Text {
   out
 }
 
+// Lists the builds that have maps, by name and then size.
+pub fn mapped_builds(known: Symbols) -> Text {
+  var out = ""
+  for build in known.maps.keys().sorted() {
+    out.add("{build}  {known.maps[build].size.with_noun("function", "functions")}\n")
+  }
+
+  out
+}
+
 // Describes one dump, with both its whole stack and the signature that sorting makes of it.
 pub fn details(crash: Dump, digest: Digest, sorted: Catalog) -> Text {
   name = sorted.group_of(digest).map(group => "{GroupName { group }}") else "not in the catalog"
-  var out = "fault:     {crash.fault.description} at {place(crash, crash.program_counter)}\n"
+  fault_at = crash.loaded.locate(crash.program_counter).map(location => "{location}") else nowhere
+  stack = signature.of(crash, sorted.helpers, sorted.symbols)
+  var out = "fault:     {crash.fault.description} at {fault_at}\n"
   out.add("group:     {name}\n")
-  out.add("signature: {stack_line(signature.of(crash, sorted.helpers), signature.max_frames)}\n")
+  out.add("signature: {stack_line(stack, signature.max_frames, sorted.symbols)}\n")
 
   out.add("modules:\n")
   for module in crash.loaded.modules {
@@ -167,20 +182,21 @@ pub fn details(crash: Dump, digest: Digest, sorted: Catalog) -> Text {
 
   out.add("calls:\n")
   for address in crash.calls {
-    out.add("  0x{Int(address).hex(8)}  {place(crash, address)}\n")
+    out.add("  0x{Int(address).hex(8)}  {called(crash, address, sorted.symbols)}\n")
   }
 
   if crash.is_stack_broken { out.add("  (the rest of the stack is broken)\n") }
   out
 }
 
-fn place(crash: Dump, address: u32) -> Text {
-  crash.loaded.locate(address).map(frame => "{frame}") else "an address in no module"
+fn called(crash: Dump, address: u32, known: Symbols) -> Text {
+  location = crash.loaded.locate(address) else return nowhere
+  known.describe(known.frame_at(location))
 }
 
-fn stack_line(stack: [Frame], most: Size) -> Text {
+fn stack_line(stack: [Frame], most: Size, known: Symbols) -> Text {
   if stack.is_empty() { return "no usable frames" }
-  line = stack.first_items(most).map(frame => "{frame}").join(" < ")
+  line = stack.first_items(most).map(frame => known.describe(frame)).join(" < ")
   if stack.size > most { "{line} < ..." } else { line }
 }
 

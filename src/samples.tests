@@ -2,6 +2,7 @@ import sha256
 import ./catalog { Arrival, Catalog }
 import ./dump
 import ./signature
+import ./symbols { Symbols }
 
 // This is the one test of whether the weights and the limit suit realistic crashes.
 test "sorting the samples finds exactly one group for each bug" {
@@ -12,7 +13,12 @@ test "sorting the samples finds exactly one group for each bug" {
       file = wren.write_dump(each.process)
       crash = dump.decode(file)
       digest = sha256.sha256(file)
-      Arrival { digest, path: "", fault: crash.fault, signature: signature.of(crash, []) }
+      Arrival {
+        digest,
+        path: "",
+        fault: crash.fault,
+        signature: signature.of(crash, [], Symbols {}),
+      }
     })
 
     sorted.add(arrivals)

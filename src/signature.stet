@@ -4,32 +4,38 @@
 part proofs/signature
 
 import ./dump { Dump }
-import ./modules { Frame, ModuleName, ModuleTable }
+import ./modules { Build, Frame, ModuleName, ModuleTable }
 import ./recursion
+import ./symbols { Symbols }
 
 // Frames further out than this would weigh too little to matter in a comparison.
 pub const max_frames = 16
 
 pub type Signature = List<Frame> where it.size <= max_frames
 
-// Code that only reports an error, and so is on top of the stack in crashes of many causes. With no
-// offset, it's the whole module.
-pub data Helper { module: ModuleName, offset: u32? }
+// Code that only reports an error, and so is on top of the stack in crashes of many causes. It's a
+// function that's given by its offset or by its name, or with neither, the whole module.
+pub data Helper { module: ModuleName, offset: u32? = none, name: Text? = none }
 
-// Written as `mylog` or `app+0x1a40`.
+// Written as `mylog`, `app+0x1a40` or `libc:memcpy`.
 pub Helper is Shown, FromText {
-  misfit = "must be MODULE or MODULE+0xOFFSET"
+  misfit = "must be MODULE, MODULE+0xOFFSET or MODULE:FUNCTION"
 
   fn text(self) -> Text {
-    if @offset is some(offset) { "{Frame { module: @module, offset }}" } else { "{@module}" }
+    if @name is some(name) { return "{@module}:{name}" }
+    if @offset is some(offset) { "{@module}+0x{Int(offset).hex(1)}" } else { "{@module}" }
   }
 
   fn read(text: Str) -> Helper? {
+    // A function's name may have a plus or a colon in it, but a module's can't.
+    if text.cut(':') is (owner, some(function)) {
+      return Helper { module: try ModuleName.parse(owner), name: try symbols.parse_name(function) }
+    }
+
     (name, rest) = text.cut('+')
     module = try ModuleName.parse(name)
-    written = rest else return Helper { module, offset: none }
-    digits = try written.strip_prefix("0x")
-    Helper { module, offset: try u32.of(try digits.parse_digits(16)) }
+    written = rest else return Helper { module }
+    Helper { module, offset: try symbols.parse_number(written) }
   }
 }
 
@@ -37,33 +43,42 @@ pub Helper is Shown, FromText {
 const system_helpers: List<ModuleName> =
   ["libabort", "libassert", "libpanic"].map(name => ModuleName.parse(name) else panic("a bad name"))
 
-fn is_helper(frame: Frame, helpers: [Helper]) -> Bool {
-  system_helpers.has(frame.module) or helpers.any(helper => {
-    helper.module == frame.module and (helper.offset is none or helper.offset == frame.offset)
-  })
+fn is_helper(frame: Frame, helpers: [Helper], known: Symbols) -> Bool {
+  system_helpers.has(frame.module) or helpers.any(helper => helper.covers(frame, known))
+}
+
+fn Helper.covers(self, frame: Frame, known: Symbols) -> Bool {
+  if @module != frame.module { return false }
+  if @name is some(name) { return known.is_called(frame, name) }
+  @offset is none or (not frame.is_named and @offset == frame.number)
 }
 
 // Returns none for a helper, and for code in no module, whose address means nothing in another run.
-fn telling_frame(address: u32, loaded: ModuleTable, helpers: [Helper]) -> Frame? {
-  frame = try loaded.locate(address)
-  if is_helper(frame, helpers) { none } else { frame }
+fn telling_frame(address: u32, loaded: ModuleTable, helpers: [Helper], known: Symbols) -> Frame? {
+  frame = known.frame_at(try loaded.locate(address))
+  if is_helper(frame, helpers, known) { none } else { frame }
 }
 
-fn telling_frames(calls: [u32], loaded: ModuleTable, helpers: [Helper]) -> List<Frame> {
-  calls.filter_map(address => telling_frame(address, loaded, helpers))
+fn telling_frames(
+  calls: [u32],
+  loaded: ModuleTable,
+  helpers: [Helper],
+  known: Symbols,
+) -> List<Frame> {
+  calls.filter_map(address => telling_frame(address, loaded, helpers, known))
 }
 
-pub fn of(crash: Dump, helpers: [Helper]) -> Signature {
+pub fn of(crash: Dump, helpers: [Helper], known: Symbols) -> Signature {
   claim never panics
   claim terminates
 
   // Folding never hides the function that faulted.
   claim if crash.fault is not :stack_overflow {
-    result.first() == telling_frames(crash.calls, crash.loaded, helpers).first()
+    result.first() == telling_frames(crash.calls, crash.loaded, helpers, known).first()
   }
 
   // Helpers go first, or one that appears twice would be taken for a recursion.
-  stack = telling_frames(crash.calls, crash.loaded, helpers)
+  stack = telling_frames(crash.calls, crash.loaded, helpers, known)
   var folded = if crash.fault is :stack_overflow {
     recursion.without_repeats(stack)
   } else {
@@ -73,4 +88,42 @@ pub fn of(crash: Dump, helpers: [Helper]) -> Signature {
   // This has to come after the fold, or a deep recursion would crowd its callers out.
   folded.truncate(max_frames)
   folded
+}
+
+// Returns the builds that have no map, and have a call that isn't skipped. A map for one of them
+// could change the dump's signature.
+pub fn unmapped_builds(crash: Dump, helpers: [Helper], known: Symbols) -> List<Build> {
+  claim every address in crash.calls {
+    if needs_map(address, crash.loaded, helpers, known) is some(build) { result.has(build) }
+  }
+
+  var builds = Set<Build>(), latest: Build? = none
+  for depth, address in crash.calls {
+    invariant if latest is some(build) { builds.has(build) or known.maps.has(build) }
+    invariant every done in crash.calls[..depth] {
+      if needs_map(done, crash.loaded, helpers, known) is some(build) { builds.has(build) }
+    }
+
+    // Most calls are in the same build as the one before, so this saves looking them up.
+    location = crash.loaded.locate(address) else continue
+    if latest == location.build { continue }
+
+    if not known.maps.has(location.build) {
+      if is_helper(known.frame_at(location), helpers, known) { continue }
+      builds.add(location.build)
+    }
+
+    latest = location.build
+  }
+
+  builds.keys()
+}
+
+spec fn needs_map(address: u32, loaded: ModuleTable, helpers: [Helper], known: Symbols) -> Build? {
+  location = try loaded.locate(address)
+  if known.maps.has(location.build) or is_helper(known.frame_at(location), helpers, known) {
+    return none
+  }
+
+  location.build
 }

@@ -1,4 +1,4 @@
-// Reads symbol maps, which name the functions of a module's builds. A map is text:
+// Reads and keeps symbol maps, which name the functions of a module's builds. A map is text:
 //
 //   # A comment.
 //   module app 0x10000
@@ -8,12 +8,100 @@
 // A build's line gives its module's name and size. Each line after it gives the offset where one of
 // its functions starts, and that function's name.
 
-import ./modules { Build, ModuleName }
+import ./modules { Build, Frame, Location, ModuleName }
 
 // The name of the function that starts at each offset.
 pub type Functions = Map<u32, Text>
 
 pub data BuildMap { build: Build, functions: Functions }
+
+// The maps that a catalog has been given. Names are numbered from 0 as they're first seen, so a
+// name has the same number in every build.
+pub data Symbols {
+  numbers: Map<Text, u32> = Map(),
+  maps: Map<Build, Map<u32, u32>> = Map(),  // The number of the name at each offset.
+}
+
+// Every map and every name's number is as it was.
+pub spec fn extends(before: Symbols, after: Symbols) -> Bool {
+  (every name, number in before.numbers { after.numbers.get(name) == number })
+    and every build, map in before.maps {
+      after.maps.has(build) and identical(after.maps[build], map)
+    }
+}
+
+pub fn Symbols.add(edit self, map: BuildMap) {
+  require not @maps.has(map.build)
+  claim extends(old self, self)
+  claim every build: Build {
+    @maps.has(build) == (build == map.build or (old @maps).has(build))
+  }
+
+  var numbered = Map<u32, u32>()
+  for offset, name in map.functions {
+    numbered[offset] = @numbers.get_or_insert(name, u32(@numbers.size))
+  }
+
+  @maps[map.build] = numbered
+}
+
+// Returns true if the build has a map with exactly these functions.
+pub fn Symbols.has_map(self, map: BuildMap) -> Bool {
+  kept = @maps.get(map.build) else return false
+  kept.size == map.functions.size and map.functions.all((offset, name) => {
+    kept.has(offset) and kept.get(offset) == @numbers.get(name)
+  })
+}
+
+// Returns true if any build of the module has a map.
+pub fn Symbols.has_module(self, module: ModuleName) -> Bool {
+  claim result == any build, _ in @maps { build.module == module }
+
+  @maps.any((build, _) => build.module == module)
+}
+
+pub fn Symbols.has_function(self, module: ModuleName, name: Str) -> Bool {
+  wanted = @numbers.get(name) else return false
+  @maps.any((build, map) => build.module == module and map.any((_, number) => number == wanted))
+}
+
+pub fn Symbols.frame_at(self, location: Location) -> Frame {
+  module = location.build.module
+  if @maps.get(location.build) is some(map) and map.get(location.offset) is some(number) {
+    return Frame { module, is_named: true, number }
+  }
+
+  Frame { module, number: location.offset }
+}
+
+pub fn Symbols.is_called(self, frame: Frame, name: Str) -> Bool {
+  frame.is_named and @numbers.get(name) == frame.number
+}
+
+// Written as `app:parse_header` or `app+0x1000`.
+pub fn Symbols.describe(self, frame: Frame) -> Text {
+  if frame.is_named {
+    "{frame.module}:{@numbers.key_at(frame.number)}"
+  } else {
+    "{frame.module}+0x{Int(frame.number).hex(1)}"
+  }
+}
+
+// Orders stacks by their frames. A module's offsets come before its names, which go in byte order
+// and not by their numbers.
+pub fn Symbols.is_before(self, a: [Frame], b: [Frame]) -> Bool {
+  for depth, frame in a {
+    other = b.get(depth) else return false
+    if frame == other { continue }
+    if frame.module == other.module and frame.is_named and other.is_named {
+      return @numbers.key_at(frame.number) < @numbers.key_at(other.number)
+    }
+
+    return frame < other
+  }
+
+  a.size < b.size
+}
 
 pub table Problem | message: Str {
   bad_build       | "expected module NAME 0xSIZE"
