@@ -17,10 +17,10 @@ STACK = 0xC000_0000
 rng = random.Random(1)
 
 
-def write_dump(path, functions, fault=BAD_READ):
+def write_dump(path, functions, fault=BAD_READ, size=0x4000_0000):
     base = rng.randrange(1, 0x4000) * 0x10000
     body = b"WRN1" + struct.pack("<IQIIII", fault, rng.getrandbits(64), base, STACK, STACK, 1)
-    body += struct.pack("<16sII", b"app", base, 0x4000_0000)
+    body += struct.pack("<16sII", b"app", base, size)
     links = [STACK + 12 * depth for depth in range(1, len(functions))] + [0]
     body += b"".join(struct.pack("<III", link, base + 16 * f, 0) for link, f in zip(links, functions))
     with open(path, "wb") as file:
@@ -69,3 +69,24 @@ write_dump("deep/overflow-shallow", [5, 6, 4], STACK_OVERFLOW)
 write_dump("deep/no-recursion", list(range(10, 1_000_010)))
 write_dump("deep/no-recursion-shallow", list(range(10, 26)))
 add("deep", "6 dumps in 3 groups")
+
+# Two releases have 200,000 functions each, in opposite orders, and each crash happens in both.
+FUNCTIONS = 200_000
+releases = {0x1000_0000: range(FUNCTIONS), 0x2000_0000: range(FUNCTIONS)[::-1]}
+os.mkdir("mapped")
+with open("app.map", "w") as file:
+    for size, places in releases.items():
+        file.write(f"module app {size:#x}\n")
+        file.writelines(f"{16 * place:#x} function_{n}\n" for n, place in enumerate(places))
+        for n in range(DUMPS // 2):
+            write_dump(f"mapped/{size}-{n}", [places[n + 1], places[0]], size=size)
+
+for _ in range(2):
+    start = time.monotonic()
+    command = [os.environ["PROGRAM"], "symbols", "app.map", "--catalog", "mapped.catalog"]
+    listed = subprocess.run(command, capture_output=True, text=True, check=True, timeout=60).stdout
+    print(f"app.map: in {time.monotonic() - start:.2f} s")
+    assert listed == "app 0x10000000  200,000 functions\napp 0x20000000  200,000 functions\n"
+
+ranking = add("mapped", f"{DUMPS:,} dumps in {DUMPS // 2:,} groups")
+assert ranking.count(" 2 dumps ") == ranking.count(" < app:function_0\n") == DUMPS // 2
