@@ -97,23 +97,29 @@ pub fn unmapped_builds(crash: Dump, helpers: [Helper], known: Symbols) -> List<B
     if needs_map(address, crash.loaded, helpers, known) is some(build) { result.has(build) }
   }
 
-  var builds = Set<Build>(), latest: Build? = none
+  // Most calls are in the same module as the one before, so its addresses are passed over once its
+  // build has been dealt with.
+  var builds = Set<Build>(), start = 0, end = 0
   for depth, address in crash.calls {
-    invariant if latest is some(build) { builds.has(build) or known.maps.has(build) }
+    invariant every other in crash.calls {
+      if start <= other < end and crash.loaded.locate(other) is some(location) {
+        builds.has(location.build) or known.maps.has(location.build)
+      }
+    }
+
     invariant every done in crash.calls[..depth] {
       if needs_map(done, crash.loaded, helpers, known) is some(build) { builds.has(build) }
     }
 
-    // Most calls are in the same build as the one before, so this saves looking them up.
+    if start <= address < end { continue }
     location = crash.loaded.locate(address) else continue
-    if latest == location.build { continue }
-
     if not known.maps.has(location.build) {
       if is_helper(known.frame_at(location), helpers, known) { continue }
       builds.add(location.build)
     }
 
-    latest = location.build
+    start = Int(address - location.offset)
+    end = start + Int(location.build.size)
   }
 
   builds.keys()
