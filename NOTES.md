@@ -1,7 +1,13 @@
 # Notes
 
 ## Open questions about the spec
-None.
+- Should `symbols --replace` correct a map that dumps have already been sorted with? The ticket makes no
+  exception for one, but it would break rule 10, and with it rules 2, 3 and 9: the same crash would be
+  in one group from before the correction, and in another from after it. So that's refused, for just
+  the builds that those dumps call. Allowing it would mean sorting them again, and moving members.
+- A catalog that was saved before there was `--replace` doesn't say which maps its dumps were sorted
+  with. So to correct a map that it had then, first add all of its dumps again, in one `add`. If one of
+  them is gone for good, that map can't be corrected. Should there be a way to vouch for it?
 
 ## Rules that must always hold
 1. Every dump that can be read is in exactly one group, and is counted once.
@@ -20,9 +26,13 @@ None.
 9. Dumps with the same kind of fault, whose calls all have the same modules and names, are in the
    same group, whatever their builds.
 10. All of a catalog's dumps of one build were sorted with the same names, even when runs overlap or
-    are killed. So a build's map never changes, and an unnamed build never gets one.
+    are killed. So a build's map never changes once a dump has been sorted with it, and an unnamed build
+    never gets one.
 11. No module has both a map and a helper that's given by offset.
 12. A `symbols` or an `add` that's refused saves nothing at all, and prints nothing on standard output.
+13. A replacement saves all of its maps or none, even if it's killed.
+14. A replacement changes no flag, and no map of a build that it doesn't name.
+15. Each of a catalog's named helpers is in one of its maps.
 
 ## Other rules
 - In three cases, all depths of a recursion from one up land together, but the crash with no
@@ -54,6 +64,11 @@ None.
 - A build may be given no functions, and then has a map all the same. One that comes twice in a file,
   or in one command, has been given twice, so it needs the same functions both times.
 - A call makes its build unnamed even if it's folded away or is too far out to be in the signature.
+- Any call in a mapped build fixes its map, even one that's folded away, too far out, not listed in the
+  map or skipped by its name. The whole map is fixed, and not just the functions that were called.
+- A replacement's helpers are checked against all of its maps together, so a helper may move from one
+  build to another. If it would lose several, the first is named. That comes before the refusal of a map
+  that's fixed.
 - Once a build is unnamed, more of its dumps can be added without `--unnamed`.
 - A catalog from before there were maps takes them if it held no dumps. If it held any, it never does.
 - If another run changes the catalog's helpers or maps while an `add` reads, the `add` reads its dumps
