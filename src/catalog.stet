@@ -15,14 +15,14 @@ import ./symbols { BuildMap, Symbols }
 // The SHA-256 of a dump's file, which identifies the dump under any name.
 pub type Digest = [u8; 32]
 
-// A dump that has been read, and is waiting to be sorted. `unmapped` has the builds with no map in
-// which it has a call that isn't skipped.
+// A dump that has been read, and is waiting to be sorted. `builds` has those whose maps, or lack of
+// one, its signature relies on.
 pub data Arrival {
   digest: Digest,
   path: Text,
   fault: Fault,
   signature: Signature,
-  unmapped: List<Build> = [],
+  builds: List<Build> = [],
 }
 
 // `stack` is the position of the dump's signature in the catalog's `stacks`. A dump is replaced
@@ -41,6 +41,10 @@ pub type Catalog {
 
   // This is false if the first dumps were sorted by a release that didn't record their builds.
   pub readonly knows_builds: Bool = false,
+
+  // Whether a sorted dump has a call in each mapped build. That isn't known for a build that's left
+  // out, whose map was taken by a release that didn't record it.
+  pub readonly is_map_used: Map<Build, Bool> = Map(),
 }
   // Each member has one signature, and each signature has one group, which exists. A founder is in
   // the group that it started.
@@ -79,6 +83,9 @@ spec fn keeps(before: Catalog, after: Catalog) -> Bool {
 spec fn keeps_names(before: Catalog, after: Catalog) -> Bool {
   symbols.extends(before.symbols, after.symbols)
     and (every build in before.unnamed { after.unnamed.has(build) })
+    and (every build, _ in before.symbols.maps {
+      before.is_map_used.get(build) != true or after.is_map_used.get(build) == true
+    })
     and (before.members.is_empty() or after.knows_builds == before.knows_builds)
     and every build, _ in after.symbols.maps {
       before.symbols.maps.has(build)
@@ -191,7 +198,7 @@ pub table Unmappable | message: Str {
 }
 
 pub fn Catalog.add_map(edit self, map: BuildMap) fails Unmappable {
-  claim identical(self, Catalog { ..old self, symbols: @symbols })
+  claim identical(self, Catalog { ..old self, symbols: @symbols, is_map_used: @is_map_used })
   claim if succeeds { @symbols.maps.has(map.build) }
 
   if @symbols.maps.has(map.build) {
@@ -206,6 +213,7 @@ pub fn Catalog.add_map(edit self, map: BuildMap) fails Unmappable {
   }
 
   @symbols.add(map)
+  @is_map_used[map.build] = false
 }
 
 // Returns each build that the dumps would make unnamed though its module has a map, with the path
@@ -213,10 +221,12 @@ pub fn Catalog.add_map(edit self, map: BuildMap) fails Unmappable {
 pub fn Catalog.forgotten_maps(self, arrivals: [Arrival]) -> Map<Build, Text> {
   var forgotten = Map<Build, Text>(), seen = Set<Build>()
   for arrival in arrivals {
-    for build in arrival.unmapped {
+    for build in arrival.builds {
       if @unnamed.has(build) or seen.has(build) { continue }
       seen.add(build)
-      if @symbols.has_module(build.module) { forgotten[build] = arrival.path }
+      if not @symbols.maps.has(build) and @symbols.has_module(build.module) {
+        forgotten[build] = arrival.path
+      }
     }
   }
 
@@ -233,7 +243,7 @@ pub fn Catalog.add(edit self, arrivals: [Arrival]) {
   claim @helpers == old @helpers
   claim identical(@symbols, old @symbols)
   claim every arrival in arrivals {
-    every build in arrival.unmapped { @unnamed.has(build) }
+    every build in arrival.builds { is_recorded(self, build) }
   }
 
   // Each dump that arrived is listed, unmarked, under a path at which it did.
@@ -271,7 +281,7 @@ pub fn Catalog.add(edit self, arrivals: [Arrival]) {
   }
 
   if @members.is_empty() { @knows_builds = true }
-  add_unmapped(edit @unnamed, arrivals)
+  @record_builds(arrivals)
   @follow_files(arrivals)
 
   commonest = @commonest_first(arrivals)
@@ -305,13 +315,25 @@ pub fn Catalog.add(edit self, arrivals: [Arrival]) {
   }
 }
 
-fn add_unmapped(edit unnamed: Set<Build>, arrivals: [Arrival]) {
-  claim every build in old unnamed { unnamed.has(build) }
+spec fn is_recorded(sorted: Catalog, build: Build) -> Bool {
+  if sorted.symbols.maps.has(build) {
+    sorted.is_map_used.get(build) == true
+  } else {
+    sorted.unnamed.has(build)
+  }
+}
+
+fn Catalog.record_builds(edit self, arrivals: [Arrival]) {
+  claim identical(self, Catalog { ..old self, unnamed: @unnamed, is_map_used: @is_map_used })
   claim every arrival in arrivals {
-    every build in arrival.unmapped { unnamed.has(build) }
+    every build in arrival.builds { is_recorded(self, build) }
   }
 
-  for arrival in arrivals { unnamed.extend(arrival.unmapped) }
+  for arrival in arrivals {
+    for build in arrival.builds {
+      if @symbols.maps.has(build) { @is_map_used[build] = true } else { @unnamed.add(build) }
+    }
+  }
 }
 
 // Moves each known dump to where it was found, or marks it if only another was found in its place.

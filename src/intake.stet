@@ -134,7 +134,7 @@ fn read_arrival(path: Path, helpers: [Helper], known: Symbols) -> Arrival {
     path: path.display(),
     fault: crash.fault,
     signature: signature.of(crash, helpers, known),
-    unmapped: signature.unmapped_builds(crash, helpers, known),
+    builds: signature.builds_relied_on(crash, helpers, known),
   }
 }
 

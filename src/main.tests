@@ -809,6 +809,18 @@ test "a map is too late once a call in its build has been sorted, unless it was 
   })
 }
 
+test "the catalog records which of its mapped builds the sorted dumps call" with scenarios {
+  with_maps(() => {
+    expect run_command("symbols app.map next.map").exit_code == 0
+    expect run_command("add monday").exit_code == 0
+    expect run_command("symbols app.map").exit_code == 0
+    sorted = saved_catalog()
+    expect sorted.is_map_used.map((build, is_used) => "{build} {is_used}")
+      == ["app 0x1000 true", "app 0x2000 false", "app 0x900 false"]
+    expect sorted.unnamed.is_empty()
+  })
+}
+
 test "equally common signatures go by their offsets, and then by their names' bytes"
     with scenarios {
   with_maps(() => {

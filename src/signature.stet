@@ -90,11 +90,11 @@ pub fn of(crash: Dump, helpers: [Helper], known: Symbols) -> Signature {
   folded
 }
 
-// Returns the builds that have no map, and have a call that isn't skipped. A map for one of them
-// could change the dump's signature.
-pub fn unmapped_builds(crash: Dump, helpers: [Helper], known: Symbols) -> List<Build> {
+// Returns the builds for which a new map could change the dump's signature: those with no map and a
+// call that isn't skipped, and those with a map and any call, since a map decides what's skipped.
+pub fn builds_relied_on(crash: Dump, helpers: [Helper], known: Symbols) -> List<Build> {
   claim every address in crash.calls {
-    if needs_map(address, crash.loaded, helpers, known) is some(build) { result.has(build) }
+    if relied_on(address, crash.loaded, helpers, known) is some(build) { result.has(build) }
   }
 
   // Most calls are in the same module as the one before, so its addresses are passed over once its
@@ -103,21 +103,21 @@ pub fn unmapped_builds(crash: Dump, helpers: [Helper], known: Symbols) -> List<B
   for depth, address in crash.calls {
     invariant every other in crash.calls {
       if start <= other < end and crash.loaded.locate(other) is some(location) {
-        builds.has(location.build) or known.maps.has(location.build)
+        builds.has(location.build)
       }
     }
 
     invariant every done in crash.calls[..depth] {
-      if needs_map(done, crash.loaded, helpers, known) is some(build) { builds.has(build) }
+      if relied_on(done, crash.loaded, helpers, known) is some(build) { builds.has(build) }
     }
 
     if start <= address < end { continue }
     location = crash.loaded.locate(address) else continue
-    if not known.maps.has(location.build) {
-      if is_helper(known.frame_at(location), helpers, known) { continue }
-      builds.add(location.build)
+    if not known.maps.has(location.build) and is_helper(known.frame_at(location), helpers, known) {
+      continue
     }
 
+    builds.add(location.build)
     start = Int(address - location.offset)
     end = start + Int(location.build.size)
   }
@@ -125,9 +125,9 @@ pub fn unmapped_builds(crash: Dump, helpers: [Helper], known: Symbols) -> List<B
   builds.keys()
 }
 
-spec fn needs_map(address: u32, loaded: ModuleTable, helpers: [Helper], known: Symbols) -> Build? {
+spec fn relied_on(address: u32, loaded: ModuleTable, helpers: [Helper], known: Symbols) -> Build? {
   location = try loaded.locate(address)
-  if known.maps.has(location.build) or is_helper(known.frame_at(location), helpers, known) {
+  if not known.maps.has(location.build) and is_helper(known.frame_at(location), helpers, known) {
     return none
   }
 

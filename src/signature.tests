@@ -89,7 +89,7 @@ test "a call is named only at the very offset that its own build's map lists" {
     == of(crash, [], known)[1..]
 }
 
-test "a build is unmapped by any call that isn't skipped, however far out" {
+test "a build with no map is relied on by any call that isn't skipped, however far out" {
   crash = crash_of([abort, nowhere] + in_app("abcdefghijklmnopqrstuvwxyz") + [log, log + 1])
   cases: List<(Text, Text)> = [
     ("libc", "app 0x1000, mylog 0x1000"),
@@ -98,10 +98,17 @@ test "a build is unmapped by any call that isn't skipped, however far out" {
   ]
 
   for (skipped, expected) in cases {
-    builds = unmapped_builds(crash, [helper(skipped)], Symbols {})
+    builds = builds_relied_on(crash, [helper(skipped)], Symbols {})
     expect builds.map(build => "{build}").join(", ") == expected
   }
 
   known = symbols_of("module app 0x1000\nmodule mylog 0x2000")
-  expect unmapped_builds(crash, [], known).map(build => "{build}") == ["mylog 0x1000"]
+  expect builds_relied_on(crash, [], known).map(build => "{build}")
+    == ["app 0x1000", "mylog 0x1000"]
+}
+
+test "a build with a map is relied on by any call, even one that's skipped, and not without one" {
+  known = symbols_of("module app 0x1000\nmodule mylog 0x1000\n0x10 say")
+  expect builds_relied_on(crash_of([log]), [helper("mylog:say")], known).map(build => "{build}")
+    == ["mylog 0x1000"]
 }

@@ -63,8 +63,8 @@ pub proof fn ignores_builds(a: Dump, b: Dump, helpers: [Helper], known: Symbols)
 pub proof fn ignores_later_maps(crash: Dump, helpers: [Helper], before: Symbols, after: Symbols) {
   require symbols.extends(before, after)
   require every address in crash.calls {
-    if needs_map(address, crash.loaded, helpers, before) is some(build) {
-      not after.maps.has(build)
+    if relied_on(address, crash.loaded, helpers, before) is some(build) {
+      before.maps.has(build) or not after.maps.has(build)
     }
   }
 
