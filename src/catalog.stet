@@ -77,11 +77,18 @@ spec fn keeps(before: Catalog, after: Catalog) -> Bool {
     }
 }
 
-// No map changes, and an unnamed build stays so. Nothing gains a map that could have changed how a
-// dump was sorted: an unnamed build, a module with a helper that's given by offset, or any build at
-// all if the dumps' builds aren't known.
+// A map changes only if it's known to have played no part in sorting. A used map stays used, and an
+// unnamed build stays unnamed. Nothing gains a map that could have changed how a dump was sorted:
+// an unnamed build, a module with a helper that's given by offset, or any build at all if the
+// dumps' builds aren't known.
 spec fn keeps_names(before: Catalog, after: Catalog) -> Bool {
   symbols.extends(before.symbols, after.symbols)
+    and (every build, _ in before.symbols.maps {
+      symbols.keeps_map(before.symbols, after.symbols, build)
+        or before.members.is_empty()
+        or before.is_map_used.get(build) == false
+        or signature.skips_module(build.module, before.helpers)
+    })
     and (every build in before.unnamed { after.unnamed.has(build) })
     and (every build, _ in before.symbols.maps {
       before.is_map_used.get(build) != true or after.is_map_used.get(build) == true
@@ -195,25 +202,87 @@ pub table Unmappable | message: Str {
   unknown_builds     | "the catalog holds dumps from before it recorded their builds"
   unnamed            | "its dumps have been sorted without a map"
   offset_helper      | "its module has a helper that's given by offset"
+  given_twice        | "it's given twice, with other functions"
+  used               | "its dumps have been sorted with the map that it has"
+  maybe_used         | "its dumps may have been sorted with the map that it has"
 }
 
 pub fn Catalog.add_map(edit self, map: BuildMap) fails Unmappable {
   claim identical(self, Catalog { ..old self, symbols: @symbols, is_map_used: @is_map_used })
   claim if succeeds { @symbols.maps.has(map.build) }
+  claim every build, _ in (old @symbols).maps { symbols.keeps_map(old @symbols, @symbols, build) }
 
   if @symbols.maps.has(map.build) {
     if @symbols.has_map(map) { return }
     fail :other_functions
   }
 
+  @check_first_map(map.build)
+  @symbols.put(map)
+  @is_map_used[map.build] = false
+}
+
+fn Catalog.check_first_map(self, build: Build) fails Unmappable {
   if not @members.is_empty() and not @knows_builds { fail :unknown_builds }
-  if @unnamed.has(map.build) { fail :unnamed }
-  if @helpers.any(helper => helper.module == map.build.module and helper.offset is not none) {
+  if @unnamed.has(build) { fail :unnamed }
+  if @helpers.any(helper => helper.module == build.module and helper.offset is not none) {
     fail :offset_helper
   }
+}
 
-  @symbols.add(map)
-  @is_map_used[map.build] = false
+// Once a dump has been sorted with a map, the map is fixed. With another, the same crash could land
+// in a second group.
+fn Catalog.check_other_map(self, build: Build) fails Unmappable {
+  if @members.is_empty() or signature.skips_module(build.module, @helpers) { return }
+  is_used = @is_map_used.get(build) else fail :maybe_used
+  if is_used { fail :used }
+}
+
+pub type BadReplacement = unmappable(Build, Unmappable) | loses_helper(Helper)
+
+// Gives each build its map, in place of any that it has.
+pub fn Catalog.replace_maps(edit self, maps: [BuildMap]) fails BadReplacement {
+  claim if fails { identical(self, old self) }
+  claim identical(self, Catalog { ..old self, symbols: @symbols, is_map_used: @is_map_used })
+  claim every build: Build {
+    maps.any(map => map.build == build) or symbols.keeps_map(old @symbols, @symbols, build)
+  }
+
+  claim if succeeds {
+    every helper in @helpers {
+      if helper.name is some(name) { @symbols.has_function(helper.module, name) }
+    }
+  }
+
+  var corrected = copy @symbols, given = Set<Build>(), changed = List<Build>()
+  for map in maps {
+    is_first = given.add(map.build)
+    if corrected.has_map(map) { continue }
+    if not is_first { fail :unmappable(map.build, :given_twice) }
+    corrected.put(map)
+    changed.push(map.build)
+  }
+
+  // This waits for all of the maps, since a helper may move from one build to another.
+  for helper in @helpers {
+    if helper.name is some(name) and not corrected.has_function(helper.module, name) {
+      fail :loses_helper(helper)
+    }
+  }
+
+  for build in changed {
+    {
+      if @symbols.maps.has(build) { @check_other_map(build) } else { @check_first_map(build) }
+    } catch problem {
+      fail :unmappable(build, problem)
+    }
+  }
+
+  for build in changed {
+    if not @symbols.maps.has(build) { @is_map_used[build] = false }
+  }
+
+  @symbols = corrected
 }
 
 // Returns each build that the dumps would make unnamed though its module has a map, with the path

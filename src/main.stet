@@ -4,7 +4,7 @@
 import cli
 import io
 import system
-import ./catalog { BadHelper, Catalog }
+import ./catalog { BadHelper, BadReplacement, Catalog, Unmappable }
 import ./catalog_file { Unusable }
 import ./dump
 import ./intake { Batch }
@@ -26,8 +26,9 @@ type Command =
   | report(ReportOptions)          // rank the groups again
   | members(group: GroupName)      // list the dumps in a group
   | show(dump: cli.File)           // decode one dump, and say which group it's in
-  | symbols(maps: List<cli.File>)  // keep these symbol maps, and list the builds that have one
-  | sample(SampleOptions)          // make up some dumps to try this on
+  // keep these symbol maps, and list the builds that have one
+  | symbols(maps: List<cli.File>, SymbolsOptions)
+  | sample(SampleOptions)  // make up some dumps to try this on
 
 type Paths = List<cli.File> where it.size > 0
 
@@ -43,6 +44,10 @@ data ReportOptions {
   since: GroupName?,  // take the groups numbered above this one as the new ones
 }
 
+data SymbolsOptions {
+  replace: Bool,  // correct the maps that these builds have, unless dumps were sorted with them
+}
+
 data SampleOptions {
   out: cli.File,                // the folder to write them to
   count: Size = 1000,           // how many dumps
@@ -53,6 +58,7 @@ data SampleOptions {
 Options is cli.Cli { catalog as "--catalog FILE", command as "COMMAND" }
 AddOptions is cli.Cli { helpers as "--helper CODE", top as "--top N" }
 ReportOptions is cli.Cli { top as "--top N", since as "--since GROUP" }
+SymbolsOptions is cli.Cli
 SampleOptions is cli.Cli { out as "--out FOLDER" }
 
 const exit_ok: u8 = 0
@@ -76,6 +82,9 @@ fn main() -> u8 {
       Unusable(problem) => "{catalog_path.display()}: {problem.message}"
       BadHelper(:not_in_a_map(helper)) => "none of the catalog's maps has {helper}"
       BadHelper(:offset_in_mapped_module(helper)) => "{helper} is an offset in a module with a map"
+      BadReplacement(:unmappable(build, problem)) => map_refusal(build, problem)
+      BadReplacement(:loses_helper(helper)) =>
+        "none of the catalog's maps would have the helper {helper}"
       ForgottenMaps(forgotten) => {
         for build, path in forgotten.dumps { complain("{build} has no map, and {path} calls it") }
         "nothing was added: give the maps to `dumpsort symbols`, or use --unnamed"
@@ -89,6 +98,10 @@ fn main() -> u8 {
 
 fn complain(message: Str) { Log.line("dumpsort: {system.unquoted_line(message)}") }
 
+fn map_refusal(build: Build, problem: Unmappable) -> Text {
+  "can't take a map for {build}: {problem.message}"
+}
+
 fn run(command: Command, catalog_path: Path, is_catalog_named: Bool) -> u8 {
   match command {
     :add(paths, options) => return add(paths.map(file => file.path()), options, catalog_path)
@@ -96,7 +109,7 @@ fn run(command: Command, catalog_path: Path, is_catalog_named: Bool) -> u8 {
     :members(name) => list_members(name, load(catalog_path))
     :show(file) if is_catalog_named => show(file.path(), load(catalog_path))
     :show(file) => show(file.path(), load_or_empty(catalog_path))
-    :symbols(files) => give_maps(files.map(file => file.path()), catalog_path)
+    :symbols(files, options) => give_maps(files.map(file => file.path()), options, catalog_path)
     :sample(options) => write_samples(options.out.path(), options)
   }
 
@@ -158,11 +171,20 @@ fn check_maps(batch: Batch, sorted: Catalog) {
   if not forgotten.is_empty() { fail ForgottenMaps { dumps: forgotten } }
 }
 
-fn give_maps(files: [Path], catalog_path: Path) {
+fn give_maps(files: [Path], options: SymbolsOptions, catalog_path: Path) {
+  if options.replace and files.is_empty() {
+    fail Refusal { message: "--replace needs a map's file" }
+  }
+
   var maps = List<BuildMap>()
   for file in files { maps.append(read_maps(file)) }
 
-  sorted = if files.is_empty() { load(catalog_path) } else { add_maps_to_saved(maps, catalog_path) }
+  sorted = if files.is_empty() {
+    load(catalog_path)
+  } else {
+    add_maps_to_saved(maps, options, catalog_path)
+  }
+
   io.write_stdout(report.mapped_builds(sorted.symbols))
 }
 
@@ -179,16 +201,21 @@ fn read_maps(path: Path) -> List<BuildMap> {
 }
 
 // If one map is refused, none is saved.
-fn add_maps_to_saved(maps: [BuildMap], catalog_path: Path) -> Catalog {
+fn add_maps_to_saved(maps: [BuildMap], options: SymbolsOptions, catalog_path: Path) -> Catalog {
   claim never uses files except [io.update]
   claim io.update.calls.size <= 1
 
   var sorted = Catalog([])
   io.update(catalog_path, saved => {
-    sorted = if saved is some(file) { catalog_file.decode(file) } else { Catalog([]) }
-    for map in maps {
-      sorted.add_map(map) catch problem {
-        fail Refusal { message: "can't take a map for {map.build}: {problem.message}" }
+    if options.replace {
+      sorted = catalog_file.decode(saved else fail io.error(catalog_path, :missing))
+      sorted.replace_maps(maps)
+    } else {
+      sorted = if saved is some(file) { catalog_file.decode(file) } else { Catalog([]) }
+      for map in maps {
+        sorted.add_map(map) catch problem {
+          fail Refusal { message: map_refusal(map.build, problem) }
+        }
       }
     }
 

@@ -1068,6 +1068,185 @@ test "a bug is followed into the next release" with scenarios {
   })
 }
 
+test "a stale map is corrected before its release's dumps come" with scenarios {
+  scenarios.run(main, autostart: false, () => {
+    write_file(
+      "v1.map",
+      "module app 0x10000\n0x0 main\n0x1000 parse_header\n0x1040 read_file\n0x2000 draw\n",
+    )
+    write_file("stale.map", "module app 0x10100\n0x0 main\n0x1000 parse_header\n0x3000 old_cache\n")
+    write_file("net.map", "module libnet 0x10000\n0x0 send\n0x40 log_error\n")
+    expect run_command("symbols v1.map stale.map net.map") == CommandResult {
+      stdout: "app 0x10000  4 functions\napp 0x10100  3 functions\nlibnet 0x10000  2 functions\n",
+    }
+
+    (v1, v2) = (u32(0x10000), u32(0x10100))
+    write_file("r1/a.dmp", release_dump(v1, :bad_read, 1, [0x1000, 0x1040, 0]))
+    write_file("r1/b.dmp", release_dump(v1, :bad_read, 2, [0x1000, 0x1040, 0]))
+    write_file("r1/c.dmp", release_dump(v1, :divide_by_zero, 3, [0x2000, 0]))
+    first = """
+      3 dumps in 2 groups, 2 new
+
+      1. G1  2 dumps (66.7%)  NEW
+         typical: r1/a.dmp (bad read)
+         stack:   app:parse_header < app:read_file < app:main
+
+      2. G2  1 dump (33.3%)  NEW
+         typical: r1/c.dmp (divide by zero)
+         stack:   app:draw < app:main
+
+      """
+
+    expect run_command("add r1 --helper libnet:log_error") == CommandResult { stdout: first }
+
+    write_file(
+      "v2.map",
+      "module app 0x10100\n0x0 main\n0x1010 parse_header\n0x1050 read_file\n0x2010 draw\n",
+    )
+    write_file("short.map", "module libnet 0x10000\n0x0 send\n")
+    write_file("v3.map", "module app 0x10200\n0x0 main\n")
+    expect_refused(
+      "symbols --replace v2.map short.map",
+      "none of the catalog's maps would have the helper libnet:log_error",
+    )
+    expect_refused(
+      "symbols v2.map",
+      "can't take a map for app 0x10100: it already has a map with other functions",
+    )
+    expect_refused(
+      "symbols --replace stale.map v2.map",
+      "can't take a map for app 0x10100: it's given twice, with other functions",
+    )
+    expect run_command("symbols --replace v2.map v3.map") == CommandResult {
+      stdout: "app 0x10000  4 functions\napp 0x10100  4 functions\napp 0x10200  1 function\n"
+        + "libnet 0x10000  2 functions\n",
+    }
+
+    expect run_command("report") == CommandResult { stdout: first }
+
+    write_file("r2/a.dmp", release_dump(v2, :bad_read, 4, [0x1010, 0x1050, 0]))
+    write_file("r2/b.dmp", release_dump(v2, :divide_by_zero, 5, [0x2010, 0]))
+    write_file("r2/c.dmp", release_dump(v2, :bad_write, 6, [0x3000, 0]))
+    expect signature_line("r2/b.dmp") == "signature: app:draw < app:main"
+    second = """
+      6 dumps in 3 groups, 1 new
+
+      1. G1  3 dumps (50.0%)
+         typical: r1/a.dmp (bad read)
+         stack:   app:parse_header < app:read_file < app:main
+
+      2. G2  2 dumps (33.3%)
+         typical: r1/c.dmp (divide by zero)
+         stack:   app:draw < app:main
+
+      3. G3  1 dump (16.7%)  NEW
+         typical: r2/c.dmp (bad write)
+         stack:   app+0x3000 < app:main
+
+      """
+
+    expect run_command("add r2") == CommandResult { stdout: second }
+    expect_refused(
+      "symbols --replace v2.map --catalog mistyped.catalog",
+      "mistyped.catalog: no such file or folder",
+    )
+  })
+}
+
+test "a replacement needs files and a catalog, and doesn't start one" with scenarios {
+  with_maps(() => {
+    expect_refused("symbols --replace app.map", "dumpsort.catalog: no such file or folder")
+    expect_refused(
+      "symbols --replace app.map --catalog gone/all",
+      "gone/all: no such file or folder",
+    )
+    expect run_command("symbols app.map").exit_code == 0
+    expect_refused("symbols --replace", "--replace needs a map's file")
+    expect_refused("symbols --replace other.map gone.map", "gone.map: no such file or folder")
+  })
+}
+
+test "a replacement gives a build its first map under the usual rules" with scenarios {
+  with_maps(() => {
+    write_file("log.map", "module mylog 0x1000\n")
+    write_file("twice.map", "module new 0x1\nmodule new 0x1\n0x0 f\n")
+    expect run_command("add monday --helper mylog+0x10").exit_code == 0
+    expect_refused(
+      "symbols --replace next.map app.map",
+      "can't take a map for app 0x1000: its dumps have been sorted without a map",
+    )
+    expect_refused(
+      "symbols --replace log.map",
+      "can't take a map for mylog 0x1000: its module has a helper that's given by offset",
+    )
+    expect_refused(
+      "symbols --replace twice.map",
+      "can't take a map for new 0x1: it's given twice, with other functions",
+    )
+    expect run_command("symbols --replace next.map next.map").exit_code == 0
+  })
+}
+
+test "a helper may move to another build's map, but can't be left in none" with scenarios {
+  with_maps(() => {
+    write_file("none.map", "module app 0x1000\nmodule lib 0x1000\n0x61 walk\n")
+    write_file("moved.map", "module app 0x2000\n0x61 walk\n")
+    expect run_command("symbols app.map").exit_code == 0
+    expect run_command("add typo --helper app:walk").exit_code == 1
+    expect_refused(
+      "symbols --replace none.map",
+      "none of the catalog's maps would have the helper app:walk",
+    )
+    expect run_command("symbols --replace none.map moved.map").exit_code == 0
+
+    // A name that's gone can't become a helper.
+    expect_refused("add monday --helper app:draw", "none of the catalog's maps has app:draw")
+  })
+}
+
+const used_map =
+  "can't take a map for app 0x1000: its dumps have been sorted with the map that it has"
+
+test "a map that dumps were sorted with can be given again, but not corrected" with scenarios {
+  with_maps(() => {
+    write_file("none.map", "module app 0x1000\n")
+    expect run_command("symbols app.map").exit_code == 0
+    expect run_command("add monday --helper app:walk").exit_code == 0
+    saved = read_file_bytes("dumpsort.catalog")
+    expect run_command("symbols --replace again.map")
+      == CommandResult { stdout: "app 0x1000  4 functions\n" }
+    expect read_file_bytes("dumpsort.catalog") == saved
+    expect_refused("symbols --replace next.map other.map", used_map)
+    expect_refused(
+      "symbols --replace none.map",
+      "none of the catalog's maps would have the helper app:walk",
+    )
+  })
+}
+
+test "a call that's skipped by its name fixes its map, since another might not skip it"
+    with scenarios {
+  with_maps(() => {
+    write_file("moved.map", "module app 0x1000\n0x62 walk\n")
+    write_file("skipped", dump_of("a"))
+    expect run_command("symbols app.map").exit_code == 0
+    expect run_command("add skipped --helper app:walk").exit_code == 0
+    expect_refused("symbols --replace moved.map", used_map)
+  })
+}
+
+test "the map of a module that's skipped whole can always be corrected" with scenarios {
+  with_maps(() => {
+    write_file("abort.map", "module libabort 0x1000\n0x21 die\n")
+    write_file("quit.map", "module libabort 0x1000\n0x21 quit\n")
+    expect run_command("symbols app.map abort.map").exit_code == 0
+    expect run_command("add monday --helper app").exit_code == 0
+    expect run_command("symbols --replace other.map quit.map").exit_code == 0
+    expect run_command("show monday/late/3").stdout
+      .contains("libabort:quit\n  0x00012079  app:draw\n")
+  })
+}
+
 test "sample writes dumps that can be read" with scenarios {
   with_tool(() => {
     expect run_command("sample --out d --count 2 --seed 7") == CommandResult {}

@@ -43,6 +43,11 @@ pub Helper is Shown, FromText {
 const system_helpers: List<ModuleName> =
   ["libabort", "libassert", "libpanic"].map(name => ModuleName.parse(name) else panic("a bad name"))
 
+// Returns true if every call in the module is skipped, whatever its name.
+pub fn skips_module(module: ModuleName, helpers: [Helper]) -> Bool {
+  system_helpers.has(module) or helpers.has(Helper { module })
+}
+
 fn is_helper(frame: Frame, helpers: [Helper], known: Symbols) -> Bool {
   system_helpers.has(frame.module) or helpers.any(helper => helper.covers(frame, known))
 }

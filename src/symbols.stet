@@ -22,20 +22,23 @@ pub data Symbols {
   maps: Map<Build, Map<u32, u32>> = Map(),  // The number of the name at each offset.
 }
 
-// Every map and every name's number is as it was.
+// Every name has the number that it had, and every build that had a map still has one.
 pub spec fn extends(before: Symbols, after: Symbols) -> Bool {
   (every name, number in before.numbers { after.numbers.get(name) == number })
-    and every build, map in before.maps {
-      after.maps.has(build) and identical(after.maps[build], map)
-    }
+    and every build, _ in before.maps { after.maps.has(build) }
 }
 
-pub fn Symbols.add(edit self, map: BuildMap) {
-  require not @maps.has(map.build)
+// The build has the map that it had, or still has none.
+pub spec fn keeps_map(before: Symbols, after: Symbols, build: Build) -> Bool {
+  identical(after.maps.get(build), before.maps.get(build))
+}
+
+// Gives the build this map, in place of any that it has. A name that's then in no map keeps its
+// number, so that no other name's number changes.
+pub fn Symbols.put(edit self, map: BuildMap) {
   claim extends(old self, self)
-  claim every build: Build {
-    @maps.has(build) == (build == map.build or (old @maps).has(build))
-  }
+  claim @maps.has(map.build)
+  claim every build: Build { build == map.build or keeps_map(old self, self, build) }
 
   var numbered = Map<u32, u32>()
   for offset, name in map.functions {

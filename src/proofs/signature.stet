@@ -64,7 +64,7 @@ pub proof fn ignores_later_maps(crash: Dump, helpers: [Helper], before: Symbols,
   require symbols.extends(before, after)
   require every address in crash.calls {
     if relied_on(address, crash.loaded, helpers, before) is some(build) {
-      before.maps.has(build) or not after.maps.has(build)
+      symbols.keeps_map(before, after, build) or skips_module(build.module, helpers)
     }
   }
 
