@@ -43,7 +43,7 @@ pub type Catalog {
   pub readonly knows_builds: Bool = false,
 
   // Whether a sorted dump has a call in each mapped build. That isn't known for a build that's left
-  // out, whose map was taken by a release that didn't record it.
+  // out, whose map was taken by a release that didn't record it, until an add reads every dump.
   pub readonly is_map_used: Map<Build, Bool> = Map(),
 }
   // Each member has one signature, and each signature has one group, which exists. A founder is in
@@ -204,7 +204,7 @@ pub table Unmappable | message: Str {
   offset_helper      | "its module has a helper that's given by offset"
   given_twice        | "it's given twice, with other functions"
   used               | "its dumps have been sorted with the map that it has"
-  maybe_used         | "its dumps may have been sorted with the map that it has"
+  maybe_used         | "its map may be in use: to find out, add all of the dumps again in one `add`"
 }
 
 pub fn Catalog.add_map(edit self, map: BuildMap) fails Unmappable {
@@ -398,11 +398,23 @@ fn Catalog.record_builds(edit self, arrivals: [Arrival]) {
     every build in arrival.builds { is_recorded(self, build) }
   }
 
+  if @symbols.maps.any((build, _) => not @is_map_used.has(build)) and @are_all_in(arrivals) {
+    for build, _ in @symbols.maps {
+      if not @is_map_used.has(build) { @is_map_used[build] = false }
+    }
+  }
+
   for arrival in arrivals {
     for build in arrival.builds {
       if @symbols.maps.has(build) { @is_map_used[build] = true } else { @unnamed.add(build) }
     }
   }
+}
+
+// Returns true if each of the catalog's dumps has arrived again.
+fn Catalog.are_all_in(self, arrivals: [Arrival]) -> Bool {
+  arrived = Set.of(arrivals.map(arrival => arrival.digest))
+  @members.all((digest, _) => arrived.has(digest))
 }
 
 // Moves each known dump to where it was found, or marks it if only another was found in its place.

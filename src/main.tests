@@ -1247,6 +1247,64 @@ test "the map of a module that's skipped whole can always be corrected" with sce
   })
 }
 
+// The release before --replace wrote these. Each has maps for app 0x2000000 and app 0x2000100. The
+// second also has the dumps of `with_earlier_catalog`, which are of the first of those builds.
+const earlier_maps: [u8] = embed "golden/maps_only.catalog"
+const earlier_dumps: [u8] = embed "golden/maps_and_dumps.catalog"
+
+fn with_earlier_catalog(saved: [u8], scene: fn()) {
+  with_tool(() => {
+    write_file("dumpsort.catalog", saved)
+    write_file("v1.map", "module app 0x2000000\n")
+    write_file("v2.map", "module app 0x2000100\n")
+    expect run_command("sample --out a --count 2 --bugs 1").exit_code == 0
+    scene()
+  })
+}
+
+const used_v1 =
+  "can't take a map for app 0x2000000: its dumps have been sorted with the map that it has"
+
+test "an earlier release's catalog with no dumps has used none of its maps" with scenarios {
+  with_earlier_catalog(earlier_maps, () => {
+    expect run_command("symbols --replace v1.map").exit_code == 0
+    expect run_command("add a").exit_code == 0
+    expect run_command("symbols --replace v2.map").exit_code == 0
+    write_file("v1.map", "module app 0x2000000\n0x0 main\n")
+    expect_refused("symbols --replace v1.map", used_v1)
+  })
+}
+
+test "an earlier release's maps can be corrected once all of its dumps have been read again"
+    with scenarios {
+  maybe_used = "can't take a map for app 0x2000100: its map may be in use: to find out, add all of "
+    + "the dumps again in one `add`"
+  with_earlier_catalog(earlier_dumps, () => {
+    ranking = run_command("report")
+    expect heading(ranking) == "2 dumps in 1 group, 1 new"
+    expect_refused("symbols --replace v2.map", maybe_used)
+    expect run_command("add a/1-000000.dmp a/1-000000.dmp") == ranking
+    expect_refused("symbols --replace v2.map", maybe_used)
+
+    expect run_command("add a") == ranking
+    expect_refused("symbols --replace v1.map", used_v1)
+    expect run_command("symbols --replace v2.map")
+      == CommandResult { stdout: "app 0x2000000  2 functions\napp 0x2000100  0 functions\n" }
+    expect run_command("report") == ranking
+  })
+}
+
+test "a map that's given to an earlier release's catalog now can be corrected at once"
+    with scenarios {
+  command = each("symbols", "symbols --replace")
+  with_earlier_catalog(earlier_dumps, () => {
+    write_file("stale.map", "module app 0x2000200\n")
+    write_file("v3.map", "module app 0x2000200\n0x0 main\n")
+    expect run_command("{command} stale.map").exit_code == 0
+    expect run_command("symbols --replace v3.map").stdout.ends_with("app 0x2000200  1 function\n")
+  })
+}
+
 test "sample writes dumps that can be read" with scenarios {
   with_tool(() => {
     expect run_command("sample --out d --count 2 --seed 7") == CommandResult {}
