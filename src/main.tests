@@ -1247,6 +1247,102 @@ test "the map of a module that's skipped whole can always be corrected" with sce
   })
 }
 
+test "whatever fails, a replacement saves all of its maps or none" with scenarios {
+  with_maps(() => {
+    write_file("stale.map", "module app 0x2000\n0x1 main\n")
+    expect run_command("symbols app.map stale.map").exit_code == 0
+    check_all_or_nothing("symbols --replace other.map next.map")
+  })
+}
+
+test "a replacement and another run at once act as if one ran after the other" with scenarios {
+  set_time_limit(120s)
+  other = each("add monday/1", "add typo --helper app:walk", "symbols --replace again.map")
+  with_maps(() => {
+    write_file("fewer.map", "module app 0x1000\n0x6d main\n")
+    expect run_command("symbols app.map").exit_code == 0
+    check_concurrent("symbols --replace fewer.map", other)
+  })
+}
+
+test "wherever an add is paused or killed, a replacement comes before all of its dumps or is refused"
+    with scenarios {
+  is_killed = each(false, true)
+  with_maps(() => {
+    expect run_command("symbols app.map").exit_code == 0
+    _ = run_interrupted("add monday/1", process => {
+      if is_killed { sim.kill(process) }
+      _ = run_command("symbols --replace other.map")
+    })
+
+    expect run_command("add monday/1 tuesday/5").exit_code == 0
+    expect saved_catalog().stacks.size == 1
+  })
+}
+
+type Release = u32 where 1 <= it <= 3
+type Shift = u32 where it <= 2
+data Correction { release: Release, shift: Shift }
+type Corrections = List<Correction> where 1 <= it.size <= 3
+type Step = correct(Corrections) | crash(Release, List<Letter>)
+type Steps = List<Step> where it.size <= 8
+
+// Each shift names the functions differently, and moves the helper, app:f0.
+fn shifted_map(release: Release, shift: Shift) -> Text {
+  var map = "module app 0x{release}00\n"
+  for n in 0..4 { map.add("0x{(0x61 + Int(shift) + n).hex(1)} f{n}\n") }
+  map
+}
+
+test "a map is corrected unless a dump has called its build, and no crash is ever parted" (
+  steps: Steps,
+) with scenarios {
+  set_time_limit(120s)
+  with_tool(() => {
+    var shifts = Map<Release, Shift>(), called = Set<Release>()
+    for release in [Release(1), Release(2), Release(3)] { shifts[release] = 0 }
+    write_file("m", shifts.map((release, shift) => shifted_map(release, shift)).join(""))
+    expect run_command("symbols m").exit_code == 0
+    expect run_command("add typo --helper app:f0").exit_code == 1
+
+    for id, step in steps {
+      match step {
+        :correct(given) => {
+          write_file("m", given.map(one => shifted_map(one.release, one.shift)).join(""))
+          is_allowed = given.all(one => {
+            given.all(other => other.release != one.release or other.shift == one.shift)
+              and (not called.has(one.release) or shifts[one.release] == one.shift)
+          })
+
+          expect run_command("symbols --replace m").exit_code == if is_allowed { 0 } else { 2 }
+          if is_allowed {
+            for one in given { shifts[one.release] = one.shift }
+          }
+        }
+        :crash(release, letters) => {
+          calls = letters.map(letter => u32(letter))
+          write_file("d/{id}", release_dump(0x100 * release, :abort, u64(id + 1), calls))
+          write_file("twins/{id}", release_dump(0x100 * release, :abort, u64(id + 20), calls))
+          expect run_command("add d/{id}").exit_code == 0
+          if not calls.is_empty() { called.add(release) }
+        }
+      }
+
+      known = saved_catalog().symbols
+      expect shifts.all(
+        (release, shift) => known.has_map(symbols.parse(shifted_map(release, shift))[0])
+      )
+    }
+
+    // The same crashes come again, at other load addresses.
+    _ = run_command("add twins")
+    groups = saved_groups()
+    for id, step in steps {
+      if step is :crash(_, _) { expect groups["twins/{id}"] == groups["d/{id}"] }
+    }
+  })
+}
+
 // The release before --replace wrote these. Each has maps for app 0x2000000 and app 0x2000100. The
 // second also has the dumps of `with_earlier_catalog`, which are of the first of those builds.
 const earlier_maps: [u8] = embed "golden/maps_only.catalog"

@@ -81,11 +81,15 @@ with open("app.map", "w") as file:
         for n in range(DUMPS // 2):
             write_dump(f"mapped/{size}-{n}", [places[n + 1], places[0]], size=size)
 
-for _ in range(2):
+# A catalog is first given stale maps, with other names, and then corrected.
+with open("app.map") as right, open("stale.map", "w") as stale:
+    stale.write(right.read().replace("function_", "stale_"))
+
+for arguments in [["stale.map"], ["stale.map"], ["--replace", "app.map"], ["app.map"]]:
     start = time.monotonic()
-    command = [os.environ["PROGRAM"], "symbols", "app.map", "--catalog", "mapped.catalog"]
+    command = [os.environ["PROGRAM"], "symbols", *arguments, "--catalog", "mapped.catalog"]
     listed = subprocess.run(command, capture_output=True, text=True, check=True, timeout=60).stdout
-    print(f"app.map: in {time.monotonic() - start:.2f} s")
+    print(f"{' '.join(arguments)}: in {time.monotonic() - start:.2f} s")
     assert listed == "app 0x10000000  200,000 functions\napp 0x20000000  200,000 functions\n"
 
 ranking = add("mapped", f"{DUMPS:,} dumps in {DUMPS // 2:,} groups")
