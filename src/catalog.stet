@@ -77,31 +77,33 @@ spec fn keeps(before: Catalog, after: Catalog) -> Bool {
     }
 }
 
-// A map changes only if it's known to have played no part in sorting. A used map stays used, and an
-// unnamed build stays unnamed. Nothing gains a map that could have changed how a dump was sorted:
-// an unnamed build, a module with a helper that's given by offset, or any build at all if the
-// dumps' builds aren't known.
+// A build's map changes, or it gains one, only if that can't have changed how a dump was sorted. A
+// used map stays used, and an unnamed build stays unnamed.
 spec fn keeps_names(before: Catalog, after: Catalog) -> Bool {
   symbols.extends(before.symbols, after.symbols)
-    and (every build, _ in before.symbols.maps {
-      symbols.keeps_map(before.symbols, after.symbols, build)
-        or before.members.is_empty()
-        or before.is_map_used.get(build) == false
-        or signature.skips_module(build.module, before.helpers)
-    })
     and (every build in before.unnamed { after.unnamed.has(build) })
     and (every build, _ in before.symbols.maps {
       before.is_map_used.get(build) != true or after.is_map_used.get(build) == true
     })
     and (before.members.is_empty() or after.knows_builds == before.knows_builds)
     and every build, _ in after.symbols.maps {
-      before.symbols.maps.has(build)
-        or (not before.unnamed.has(build)
-          and (before.members.is_empty() or before.knows_builds)
-          and every helper in before.helpers {
-            helper.module != build.module or helper.offset is none
-          })
+      symbols.keeps_map(before.symbols, after.symbols, build) or may_take_map(before, build)
     }
+}
+
+// A map that the build has must be known to have played no part in sorting. If it has none, it
+// can't be unnamed, its module can't have a helper that's given by offset, and the dumps' builds
+// have to be known.
+spec fn may_take_map(sorted: Catalog, build: Build) -> Bool {
+  if sorted.symbols.maps.has(build) {
+    sorted.members.is_empty()
+      or sorted.is_map_used.get(build) == false
+      or signature.skips_module(build.module, sorted.helpers)
+  } else {
+    not sorted.unnamed.has(build)
+      and (sorted.members.is_empty() or sorted.knows_builds)
+      and every helper in sorted.helpers { helper.module != build.module or helper.offset is none }
+  }
 }
 
 spec fn is_same_dump(before: Member, after: Member) -> Bool {
@@ -217,25 +219,28 @@ pub fn Catalog.add_map(edit self, map: BuildMap) fails Unmappable {
     fail :other_functions
   }
 
-  @check_first_map(map.build)
+  @check_new_map(map.build)
   @symbols.put(map)
   @is_map_used[map.build] = false
 }
 
-fn Catalog.check_first_map(self, build: Build) fails Unmappable {
+// Refuses to give the build a new map if its dumps were sorted with other names, or with none. The
+// same crash could then land in a second group.
+fn Catalog.check_new_map(self, build: Build) fails Unmappable {
+  claim succeeds == may_take_map(self, build)
+
+  if @symbols.maps.has(build) {
+    if @members.is_empty() or signature.skips_module(build.module, @helpers) { return }
+    is_used = @is_map_used.get(build) else fail :maybe_used
+    if is_used { fail :used }
+    return
+  }
+
   if not @members.is_empty() and not @knows_builds { fail :unknown_builds }
   if @unnamed.has(build) { fail :unnamed }
   if @helpers.any(helper => helper.module == build.module and helper.offset is not none) {
     fail :offset_helper
   }
-}
-
-// Once a dump has been sorted with a map, the map is fixed. With another, the same crash could land
-// in a second group.
-fn Catalog.check_other_map(self, build: Build) fails Unmappable {
-  if @members.is_empty() or signature.skips_module(build.module, @helpers) { return }
-  is_used = @is_map_used.get(build) else fail :maybe_used
-  if is_used { fail :used }
 }
 
 pub type BadReplacement = unmappable(Build, Unmappable) | loses_helper(Helper)
@@ -256,6 +261,11 @@ pub fn Catalog.replace_maps(edit self, maps: [BuildMap]) fails BadReplacement {
 
   var corrected = copy @symbols, given = Set<Build>(), changed = List<Build>()
   for map in maps {
+    invariant symbols.extends(@symbols, corrected)
+    invariant every build: Build {
+      changed.has(build) or symbols.keeps_map(@symbols, corrected, build)
+    }
+
     is_first = given.add(map.build)
     if corrected.has_map(map) { continue }
     if not is_first { fail :unmappable(map.build, :given_twice) }
@@ -270,12 +280,10 @@ pub fn Catalog.replace_maps(edit self, maps: [BuildMap]) fails BadReplacement {
     }
   }
 
-  for build in changed {
-    {
-      if @symbols.maps.has(build) { @check_other_map(build) } else { @check_first_map(build) }
-    } catch problem {
-      fail :unmappable(build, problem)
-    }
+  for at, build in changed {
+    invariant every done in changed[..at] { may_take_map(self, done) }
+
+    @check_new_map(build) catch problem { fail :unmappable(build, problem) }
   }
 
   for build in changed {
@@ -396,6 +404,15 @@ fn Catalog.record_builds(edit self, arrivals: [Arrival]) {
   claim identical(self, Catalog { ..old self, unnamed: @unnamed, is_map_used: @is_map_used })
   claim every arrival in arrivals {
     every build in arrival.builds { is_recorded(self, build) }
+  }
+
+  // A map is only found to be unused by reading every dump.
+  claim every build: Build {
+    if @is_map_used.get(build) == false and (old @is_map_used).get(build) != false {
+      every digest, _ in @members {
+        any arrival in arrivals { arrival.digest == digest }
+      }
+    }
   }
 
   if @symbols.maps.any((build, _) => not @is_map_used.has(build)) and @are_all_in(arrivals) {
