@@ -209,8 +209,16 @@ pub table Unmappable | message: Str {
   maybe_used         | "its map may be in use: to find out, add all of the dumps again in one `add`"
 }
 
+// Giving a map again can't make one that may be in use pass for unused.
+spec fn keeps_uses(before: Catalog, after: Catalog) -> Bool {
+  every build, _ in before.symbols.maps {
+    after.is_map_used.get(build) == before.is_map_used.get(build)
+  }
+}
+
 pub fn Catalog.add_map(edit self, map: BuildMap) fails Unmappable {
   claim identical(self, Catalog { ..old self, symbols: @symbols, is_map_used: @is_map_used })
+  claim keeps_uses(old self, self)
   claim if succeeds { @symbols.maps.has(map.build) }
   claim every build, _ in (old @symbols).maps { symbols.keeps_map(old @symbols, @symbols, build) }
 
@@ -249,6 +257,7 @@ pub type BadReplacement = unmappable(Build, Unmappable) | loses_helper(Helper)
 pub fn Catalog.replace_maps(edit self, maps: [BuildMap]) fails BadReplacement {
   claim if fails { identical(self, old self) }
   claim identical(self, Catalog { ..old self, symbols: @symbols, is_map_used: @is_map_used })
+  claim keeps_uses(old self, self)
   claim every build: Build {
     maps.any(map => map.build == build) or symbols.keeps_map(old @symbols, @symbols, build)
   }
@@ -319,6 +328,7 @@ pub fn Catalog.add(edit self, arrivals: [Arrival]) {
   claim every digest, _ in old @members { @group_of(digest) == (old self).group_of(digest) }
   claim @helpers == old @helpers
   claim identical(@symbols, old @symbols)
+  claim is_sure_of_unused(old self, self, arrivals)
   claim every arrival in arrivals {
     every build in arrival.builds { is_recorded(self, build) }
   }
@@ -400,20 +410,24 @@ spec fn is_recorded(sorted: Catalog, build: Build) -> Bool {
   }
 }
 
+// A map is only found to be unused by reading every dump.
+spec fn is_sure_of_unused(before: Catalog, after: Catalog, arrivals: [Arrival]) -> Bool {
+  every build: Build {
+    if after.is_map_used.get(build) == false and before.is_map_used.get(build) != false {
+      every digest, _ in before.members {
+        any arrival in arrivals { arrival.digest == digest }
+      }
+    }
+  }
+}
+
 fn Catalog.record_builds(edit self, arrivals: [Arrival]) {
   claim identical(self, Catalog { ..old self, unnamed: @unnamed, is_map_used: @is_map_used })
   claim every arrival in arrivals {
     every build in arrival.builds { is_recorded(self, build) }
   }
 
-  // A map is only found to be unused by reading every dump.
-  claim every build: Build {
-    if @is_map_used.get(build) == false and (old @is_map_used).get(build) != false {
-      every digest, _ in @members {
-        any arrival in arrivals { arrival.digest == digest }
-      }
-    }
-  }
+  claim is_sure_of_unused(old self, self, arrivals)
 
   if @symbols.maps.any((build, _) => not @is_map_used.has(build)) and @are_all_in(arrivals) {
     for build, _ in @symbols.maps {
