@@ -794,6 +794,24 @@ test "a build takes the same functions again, and a refused map saves nothing" w
   })
 }
 
+const cut_short = "the file may be cut short: it must end in a newline"
+
+test "a map that's cut short in a line is refused, with or without --replace" with scenarios {
+  scenarios.run(main, autostart: false, () => {
+    write_file("cut.map", "module app 0x10000\n0x0 main\n0x100 parse_he")
+    expect_refused("symbols cut.map", "cut.map:3: {cut_short}")
+
+    write_file(
+      "v1.map",
+      "module app 0x10000\n0x0 main\n0x100 parse_header\n0x200 f\n0x300 g\n0x400 h\n",
+    )
+    expect run_command("symbols v1.map") == CommandResult { stdout: "app 0x10000  5 functions\n" }
+
+    write_file("two.map", "module libnet 0x10000\r\n0x0 send\r\n\r\nmodule libimage 0x101")
+    expect_refused("symbols --replace v1.map two.map", "two.map:4: {cut_short}")
+  })
+}
+
 test "a map is too late once a call in its build has been sorted, unless it was skipped"
     with scenarios {
   with_maps(() => {
