@@ -121,6 +121,9 @@ const blanks = ascii_set(" \t")
 
 // Returns the builds in the order that they're written.
 pub fn parse(file: [u8]) -> List<BuildMap> fails BadMap {
+  // What's left of a line that was cut short can look like a whole one.
+  claim if succeeds { file.last() == '\n' }
+
   var maps = List<BuildMap>(), names = Set<Text>(), number = 0
   for line in file.split('\n') {
     number += 1

@@ -47,3 +47,44 @@ test "the first bad line is refused, by its number" {
 }
 
 test "a map needs a build" { expect parse(each("", "\n", "# nothing\n")) fails :no_builds }
+
+type Line = build(u8) | function | comment | blank
+
+// Returns a sound map, whose sizes and names still look sound with their ends cut off.
+fn map_of(lines: [Line], ending: Str) -> Text {
+  var file = "module app 0x10000{ending}"
+  for at, line in lines {
+    file.add(match line {
+      :build(n) => "module lib{n} 0x10000"
+      :function => "0x{at.hex(1)} f{at}_name"
+      :comment => "# note"
+      :blank => " \t"
+    })
+
+    file.add(ending)
+  }
+
+  file
+}
+
+type Lines = List<Line> where it.size <= 8
+
+test "wherever a map is cut, it's refused by that line or gives only what the whole one does" (
+  lines: Lines,
+  has_returns: Bool,
+) {
+  file = map_of(lines, if has_returns { "\r\n" } else { "\n" })
+  whole = parse(file)
+  for size in 1..=file.size {
+    cut = file[..size]
+    if not cut.ends_with("\n") {
+      expect parse(cut) fails :line(number, _) and number == cut.count("\n") + 1
+      continue
+    }
+
+    for at, map in parse(cut) {
+      expect map.build == whole[at].build
+      expect map.functions.all((offset, name) => whole[at].functions.get(offset) == name)
+    }
+  }
+}
