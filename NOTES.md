@@ -33,6 +33,7 @@
 13. A replacement saves all of its maps or none, even if it's killed.
 14. A replacement changes no flag, and no map of a build that it doesn't name.
 15. Each of a catalog's named helpers is in one of its maps.
+16. A map whose last line doesn't end in a newline is refused, whatever that line holds.
 
 ## Other rules
 - In three cases, all depths of a recursion from one up land together, but the crash with no
@@ -60,7 +61,8 @@
 - A call is named only if it's to the very offset that a map lists, and not to one inside a function.
 - In a map, a line may have spaces or tabs before and after its fields, but a comment's `#` has to be
   the line's first character. Hexadecimal digits may be in either case. A module's name and size are
-  ones that a dump could give. A map with no build is refused by its file's name alone.
+  ones that a dump could give. A map with no build, even an empty file, is refused by its file's name alone.
+- A last line with no newline is named as cut short, even if it's bad too, unless an earlier one is bad.
 - A build may be given no functions, and then has a map all the same. One that comes twice in a file,
   or in one command, has been given twice, so it needs the same functions both times.
 - A call makes its build unnamed even if it's folded away or is too far out to be in the signature.

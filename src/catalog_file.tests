@@ -87,5 +87,5 @@ test "a catalog from the first release refuses every map, even after more dumps"
   var sorted = decode(first_release)
   sorted.add([Arrival { digest: sha256.sha256(""), path: "", fault: :abort, signature: [] }])
   sorted = decode(encode(sorted))
-  expect sorted.add_map(symbols.parse("module other 0x1")[0]) fails :unknown_builds
+  expect sorted.add_map(symbols.parse("module other 0x1\n")[0]) fails :unknown_builds
 }

@@ -749,7 +749,7 @@ fn with_maps(scene: fn()) {
     write_file("again.map", "module app 0x1000\n0x6d main\n0x61 walk\n0x78 draw\n0x79 zoom\n")
     write_file(
       "other.map",
-      "module new 0x1\nmodule app 0x1000\n0x78 zoom\n0x79 draw\n0x61 walk\n0x6d main",
+      "module new 0x1\nmodule app 0x1000\n0x78 zoom\n0x79 draw\n0x61 walk\n0x6d main\n",
     )
     write_file("next.map", "module app 0x2000\n0x0 main\nmodule app 0x900\n")
     scene()

@@ -82,7 +82,7 @@ fn symbols_of(file: Str) -> Symbols {
 }
 
 test "a call is named only at the very offset that its own build's map lists" {
-  known = symbols_of("module app 0x1000\n0x61 f\n0x63 g\nmodule app 0x2000\n0x62 h")
+  known = symbols_of("module app 0x1000\n0x61 f\n0x63 g\nmodule app 0x2000\n0x62 h\n")
   crash = crash_of(in_app("abc"))
   expect of(crash, [], known).map(frame => known.describe(frame)) == ["app:f", "app+0x62", "app:g"]
   expect of(crash, [helper("app:f"), helper("app:h"), helper("mylog:g")], known)
@@ -102,13 +102,13 @@ test "a build with no map is relied on by any call that isn't skipped, however f
     expect builds.map(build => "{build}").join(", ") == expected
   }
 
-  known = symbols_of("module app 0x1000\nmodule mylog 0x2000")
+  known = symbols_of("module app 0x1000\nmodule mylog 0x2000\n")
   expect builds_relied_on(crash, [], known).map(build => "{build}")
     == ["app 0x1000", "mylog 0x1000"]
 }
 
 test "a build with a map is relied on by any call, even one that's skipped, and not without one" {
-  known = symbols_of("module app 0x1000\nmodule mylog 0x1000\n0x10 say")
+  known = symbols_of("module app 0x1000\nmodule mylog 0x1000\n0x10 say\n")
   expect builds_relied_on(crash_of([log]), [helper("mylog:say")], known).map(build => "{build}")
     == ["mylog 0x1000"]
 }

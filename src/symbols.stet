@@ -6,7 +6,7 @@
 //   0x1000 parse_header
 //
 // A build's line gives its module's name and size. Each line after it gives the offset where one of
-// its functions starts, and that function's name.
+// its functions starts, and that function's name. Every line ends in a newline.
 
 import ./modules { Build, Frame, Location, ModuleName }
 
@@ -113,6 +113,7 @@ pub table Problem | message: Str {
   past_the_end    | "the offset isn't below the module's size"
   repeated_offset | "the build already has this offset"
   repeated_name   | "the build already has this name"
+  cut_short       | "the file may be cut short: it must end in a newline"
 }
 
 pub type BadMap = line(Int, Problem) | no_builds
@@ -124,14 +125,17 @@ pub fn parse(file: [u8]) -> List<BuildMap> fails BadMap {
   // What's left of a line that was cut short can look like a whole one.
   claim if succeeds { file.last() == '\n' }
 
+  whole_size = file.find_last('\n').map(at => at + 1) else 0
   var maps = List<BuildMap>(), names = Set<Text>(), number = 0
-  for line in file.split('\n') {
+  for line in file[..whole_size].split('\n') {
     number += 1
     fields = (line.strip_suffix("\r") else line).split_in(blanks).filter(field => field.size > 0)
     if fields.is_empty() or line.starts_with("#") { continue }
     read_line(fields, edit maps, edit names) catch problem { fail :line(number, problem) }
   }
 
+  // The split ended with an empty part, so `number` is that of the line after the last newline.
+  if whole_size < file.size { fail :line(number, :cut_short) }
   if maps.is_empty() { fail :no_builds }
   maps
 }

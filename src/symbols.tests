@@ -6,13 +6,13 @@ fn described(file: [u8]) -> List<Text> {
 
 test "a map has builds, whose functions come in any order" {
   file = "# two\r\nmodule app 0x100\r\n0xFf\t a::b+\r\n \t\r\n\n 0x00 #main \nmodule app 0x0\n"
-    + "module c 0xffffffff\n0x0 #main\n0x1 module"
+    + "module c 0xffffffff\n0x0 #main\n0x1 module\n"
   expect described(file)
     == ["app 0x100: 255=a::b+ 0=#main", "app 0x0:", "c 0xffffffff: 0=#main 1=module"]
 }
 
 test "a comment may hold any bytes" {
-  expect described(concat(["#", [0xff, 0], "\nmodule app 0x1"])) == ["app 0x1:"]
+  expect described(concat(["#", [0xff, 0], "\nmodule app 0x1\n"])) == ["app 0x1:"]
 }
 
 test "the first bad line is refused, by its number" {
@@ -44,6 +44,12 @@ test "the first bad line is refused, by its number" {
   }
 
   expect parse("0x0 main\nmodule app 0x1") fails bad and bad == :line(1, :no_build_yet)
+}
+
+test "a last line with no newline may be cut short, whatever it holds" {
+  last = each("0x1 f", "0x1 f\r", "module lib 0x1", "# note", " ", "\r", "0x", "0x100 f")
+  expect parse("module app 0x100\n\n{last}") fails bad and bad == :line(3, :cut_short)
+  expect parse(last) fails bad and bad == :line(1, :cut_short)
 }
 
 test "a map needs a build" { expect parse(each("", "\n", "# nothing\n")) fails :no_builds }
@@ -78,7 +84,7 @@ test "wherever a map is cut, it's refused by that line or gives only what the wh
   for size in 1..=file.size {
     cut = file[..size]
     if not cut.ends_with("\n") {
-      expect parse(cut) fails :line(number, _) and number == cut.count("\n") + 1
+      expect parse(cut) fails bad and bad == :line(cut.count("\n") + 1, :cut_short)
       continue
     }
 
