@@ -1389,10 +1389,12 @@ test "an earlier release's catalog with no dumps has used none of its maps" with
   })
 }
 
+const maybe_used = "can't take a map for app 0x2000100: its map may be in use. To find out, add "
+  + "only the dumps that the catalog already holds, all in one `add`. A new dump may make the map "
+  + "final. If one that it holds is gone, it takes a new catalog"
+
 test "an earlier release's maps can be corrected once all of its dumps have been read again"
     with scenarios {
-  maybe_used = "can't take a map for app 0x2000100: its map may be in use: to find out, add all of "
-    + "the dumps again in one `add`"
   with_earlier_catalog(earlier_dumps, () => {
     ranking = run_command("report")
     expect heading(ranking) == "2 dumps in 1 group, 1 new"
