@@ -1410,6 +1410,29 @@ test "an earlier release's maps can be corrected once all of its dumps have been
   })
 }
 
+test "the advice for an earlier release's maps works, and warns of each way that it can go wrong"
+    with scenarios {
+  (is_one_gone, new_build) = (each(false, true), each(none, u32(0x2000000), u32(0x2000100)))
+  with_earlier_catalog(earlier_dumps, () => {
+    advice = run_command("symbols --replace v2.map").stderr
+    if is_one_gone { remove_files("a/1-000001.dmp") }
+    if new_build is some(size) { write_file("a/new", release_dump(size, :abort, 1, [0])) }
+    expect run_command("add a").exit_code == 0
+
+    is_corrected = run_command("symbols --replace v2.map").exit_code == 0
+    expect is_corrected == (not is_one_gone and new_build != 0x2000100)
+    foretold = if is_corrected {
+      "add only the dumps that the catalog already holds, all in one `add`"
+    } else if is_one_gone {
+      "is gone, it takes a new catalog"
+    } else {
+      "A new dump may make the map final"
+    }
+
+    expect advice.contains(foretold)
+  })
+}
+
 test "a map that's given to an earlier release's catalog now can be corrected at once"
     with scenarios {
   command = each("symbols", "symbols --replace")
