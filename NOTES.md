@@ -1,13 +1,7 @@
 # Notes
 
 ## Open questions about the spec
-- Should `symbols --replace` correct a map that dumps have already been sorted with? The ticket makes no
-  exception for one, but it would break rule 10, and with it rules 2, 3 and 9: the same crash would be
-  in one group from before the correction, and in another from after it. So that's refused, for just
-  the builds that those dumps call. Allowing it would mean sorting them again, and moving members.
-- A catalog that was saved before there was `--replace` doesn't say which maps its dumps were sorted
-  with. So to correct a map that it had then, first add all of its dumps again, in one `add`. If one of
-  them is gone for good, that map can't be corrected. Should there be a way to vouch for it?
+None.
 
 ## Rules that must always hold
 1. Every dump that can be read is in exactly one group, and is counted once.
@@ -68,6 +62,8 @@
 - A call makes its build unnamed even if it's folded away or is too far out to be in the signature.
 - Any call in a mapped build fixes its map, even one that's folded away, too far out, not listed in the
   map or skipped by its name. The whole map is fixed, and not just the functions that were called.
+- There's no way to vouch that a map is unused. In a catalog from before `--replace`, only an `add` that
+  reads all of its dumps shows that.
 - A replacement's helpers are checked against all of its maps together, so a helper may move from one
   build to another. If it would lose several, the first is named. That comes before the refusal of a map
   that's fixed.

@@ -206,8 +206,12 @@ pub table Unmappable | message: Str {
   offset_helper      | "its module has a helper that's given by offset"
   given_twice        | "it's given twice, with other functions"
   used               | "its dumps have been sorted with the map that it has"
-  maybe_used         | "its map may be in use: to find out, add all of the dumps again in one `add`"
+  maybe_used         | maybe_used_advice
 }
+
+const maybe_used_advice = "its map may be in use. To find out, add only the dumps that the catalog "
+  + "already holds, all in one `add`. A new dump may make the map final. If one that it holds is "
+  + "gone, it takes a new catalog"
 
 // Giving a map again can't make one that may be in use pass for unused.
 spec fn keeps_uses(before: Catalog, after: Catalog) -> Bool {

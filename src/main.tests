@@ -1416,7 +1416,12 @@ test "the advice for an earlier release's maps works, and warns of each way that
   with_earlier_catalog(earlier_dumps, () => {
     advice = run_command("symbols --replace v2.map").stderr
     if is_one_gone { remove_files("a/1-000001.dmp") }
-    if new_build is some(size) { write_file("a/new", release_dump(size, :abort, 1, [0])) }
+    if new_build is some(size) {
+      app = Module { name: module_name("app"), base: 0x1000, size }
+      crash = Process { crash_id: 1, fault: :abort, modules: [app], calls: [app.base] }
+      write_file("a/new", wren.write_dump(crash))
+    }
+
     expect run_command("add a").exit_code == 0
 
     is_corrected = run_command("symbols --replace v2.map").exit_code == 0
