@@ -5,9 +5,11 @@ None.
 
 ## Rules that must always hold
 1. Every dump that can be read is in exactly one group, and is counted once.
-2. Dumps that differ only in where their modules were loaded are in the same group.
+2. Dumps that differ only in where their modules were loaded are in the same group. This covers
+   calls that move with their modules. Any other may put the crash in a second group, flagged as new.
 3. Dumps that differ only in how deep a recursion went are in the same group. No recursion at all
-   counts as a depth, except in the three cases below.
+   counts as a depth, except in the three cases below. This covers stacks that weren't overwritten.
+   One that was may put the crash in a second group, flagged as new.
 4. Adding dumps may change a known dump's path and its mark, and nothing else about it. It never
    renames a group, and never moves or loses one of its members, even if the run is killed or another
    runs beside it.
@@ -76,7 +78,8 @@ None.
 - Folding erases everything between a function's outermost and innermost calls. A stack overflow
   keeps its cycle instead, with each function once.
 - A dump whose stack was overwritten is readable, and is sorted by the calls before the record whose
-  link is broken. That record's own function isn't trusted.
+  link is broken. That record's own function isn't trusted. Nothing is guessed about what was lost,
+  since reading one crash twice is better than missing one.
 - In one `add`, commoner signatures are placed first, so the groups don't depend on the names or the
   order of the files. They can depend on how the dumps were divided among runs. Equally common ones go
   in order of their frames: by module, then offsets before names, and names in byte order.

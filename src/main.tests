@@ -161,6 +161,43 @@ test "an overrun stack lands with the calls that weren't overrun, wherever its m
   })
 }
 
+// The next three tests show limits that README.md gives. A dump can't say what it has lost.
+test "an overwritten link can part one crash by depth, as a new group" with scenarios {
+  with_tool(() => {
+    write_file("shallow", overrun(dump_of("hfm"), 1, [0x4141_4141]))
+    write_file("deep", overrun(dump_of("hfgfm"), 3, [0x4141_4141]))
+    expect heading(run_command("add shallow")) == "1 dump in 1 group, 1 new"
+    expect heading(run_command("add deep")) == "2 dumps in 2 groups, 1 new"
+    expect signature_line("shallow") == "signature: app+0x68"
+    expect signature_line("deep") == "signature: app+0x68 < app+0x66 < app+0x67"
+  })
+}
+
+test "a zero byte on a link can part one crash by depth" with scenarios {
+  with_tool(() => {
+    for depth in 1..=20 {
+      file = dump_of("h" + "w".repeat(depth) + "m")
+      link = file.load_le32(20) + 16  // Each of these calls takes 16 bytes of the stack.
+      write_file("d/{depth}", overrun(file, 0, [link & 0xffff_ff00]))
+    }
+
+    expect heading(run_command("add d")) == "20 dumps in 2 groups, 2 new"
+  })
+}
+
+test "a call that doesn't move with its module can part one crash by load address" with scenarios {
+  with_tool(() => {
+    for id, base in [u32(0x1000_0000), u32(0x4100_0000)] {
+      app = Module { name: module_name("app"), base, size: 0x200_0000 }
+      crash = Process { crash_id: 0, fault: :bad_read, modules: [app], calls: [0x4141_4141, base] }
+      write_file("{id}", wren.write_dump(crash))
+    }
+
+    expect heading(run_command("add 0")) == "1 dump in 1 group, 1 new"
+    expect heading(run_command("add 1")) == "2 dumps in 2 groups, 1 new"
+  })
+}
+
 fn signature_line(path: Str) -> Text {
   run_command("show {path}").stdout.lines().first_where(line => line.starts_with("signature:"))
     else panic("the dump can be shown")
