@@ -1486,6 +1486,29 @@ test "a map that's given to an earlier release's catalog now can be corrected at
   })
 }
 
+const quoted_paths = `$'d/a\x09\x0a'` + "\n" + `$'d/a\xfe'` + "\n" + `$'d/a\xff'` + "\n"
+
+test "paths that can't be printed as they are stay apart, in quotes that bash reads"
+    with scenarios {
+  with_tool(() => {
+    for id, name in ["\t\n", system.decode_file_name([0xfe]), system.decode_file_name([0xff])] {
+      write_file("d/a{name}", dump_of("xam", id: u64(id)))
+    }
+
+    expect run_command("add d").stdout.lines().has(`   typical: $'d/a\x09\x0a' (bad read)`)
+    expect run_command("members G1") == CommandResult { stdout: quoted_paths }
+  })
+}
+
+// The release before paths were quoted wrote this, from files with the same names.
+const earlier_paths: [u8] = embed "golden/odd_paths.catalog"
+
+test "an earlier release's paths are quoted too" with scenarios {
+  with_earlier_catalog(earlier_paths, () => {
+    expect run_command("members G1") == CommandResult { stdout: quoted_paths }
+  })
+}
+
 test "sample writes dumps that can be read" with scenarios {
   with_tool(() => {
     expect run_command("sample --out d --count 2 --seed 7") == CommandResult {}
