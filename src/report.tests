@@ -1,4 +1,5 @@
 import sha256
+import system
 import ./catalog { Arrival }
 import ./fixtures { Letter, frames, generated_frames }
 import ./modules { ModuleTable }
@@ -159,6 +160,71 @@ test "a path can't add lines or escape codes to the output" {
   add(edit sorted, [("a\nb\u{1b}[2J", "x")])
   expect members(sorted, GroupName { group: 0 }).lines().size == 1
   expect not ranking(sorted, none).contains("\u{1b}")
+}
+
+// Returns the name that a listed path stands for. One in quotes is read as bash does.
+fn name_listed_as(listed: Str) -> List<u8>? {
+  var rest = listed.strip_prefix("$'") else return copy listed.bytes
+  var name = List<u8>()
+  while rest != "'" {
+    if rest.strip_prefix(`\x`) is some(digits) {
+      name.push(u8(try (try digits.slice(0, 2)).parse_digits(16)))
+      rest = digits[2..]
+    } else if rest.starts_with(`\\`) or rest.starts_with(`\'`) {
+      name.push(rest[1])
+      rest = rest[2..]
+    } else {
+      (c, size) = try rest.bytes.decode_char(0)
+      if c is '\\' | '\'' { return none }
+      name.extend(rest[..size])
+      rest = rest[size..]
+    }
+  }
+
+  name
+}
+
+// Some of these can't be printed, and the rest could be taken for quoting. U+10FEFF is how the
+// catalog spells the byte 0xff.
+table Awkward    | text: Str {
+  opening        | "$'"
+  quote          | "'"
+  backslash      | `\`
+  spelled_escape | `\x41`
+  digit          | "a"
+  newline        | "\n"
+  direction_mark | "\u{202e}"
+  replacement    | "\u{fffd}"
+  private_use    | "\u{10feff}"
+}
+
+type Piece = byte(u8) | character(Char) | awkward(Awkward)
+
+test "any path is listed as exactly its own name, safely and on one line" (pieces: List<Piece>) {
+  var name = List<u8>()
+  for piece in pieces {
+    match piece {
+      :byte(byte) => name.push(byte)
+      :character(c) => name.extend("{c}")
+      :awkward(awkward) => name.extend(awkward.text)
+    }
+  }
+
+  path = system.decode_file_name(name)
+  var sorted = Catalog([])
+  add(edit sorted, [(path, "x")])
+  listed = Text(members(sorted, GroupName { group: 0 }).trim_suffix("\n"))
+  expect name_listed_as(listed) == name
+  expect not listed.char_list().any(c => c.is_unsafe_to_print())
+  expect ranking(sorted, none).lines()[3] == "   typical: {listed} (bad read)"
+
+  // A path that needs no quotes gets none.
+  if printf.replace_control_chars(path) == path and not path.starts_with("$'") {
+    expect listed == path
+  }
+
+  sorted.add([Arrival { digest: [0; 32], path, fault: :abort, signature: [] }])
+  expect members(sorted, GroupName { group: 0 }) == "{listed} [replaced]\n"
 }
 
 test "a group's name reads back, and nothing else is one" {
