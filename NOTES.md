@@ -1,7 +1,9 @@
 # Notes
 
 ## Open questions about the spec
-None.
+- Should a path that itself ends in ` [replaced]` be quoted? As it is, its line is the same as that of a
+  replaced dump with the shorter name, which strains rule 17. It isn't quoted today, since the owner
+  listed the paths that are, and asked for all others to be printed as before.
 
 ## Rules that must always hold
 1. Every dump that can be read is in exactly one group, and is counted once.
@@ -30,6 +32,8 @@ None.
 14. A replacement changes no flag, and no map of a build that it doesn't name.
 15. Each of a catalog's named helpers is in one of its maps.
 16. A map whose last line doesn't end in a newline is refused, whatever that line holds.
+17. Every listed path names exactly its own file, on one line, with nothing in it that could drive a
+    terminal.
 
 ## Other rules
 - In three cases, all depths of a recursion from one up land together, but the crash with no
@@ -89,6 +93,9 @@ None.
   But one that isn't replaced beats any that is, though signatures are counted over them all.
 - The first path at which an `add` finds a dump goes by the order of the command line, and within a
   folder by the order of the paths.
+- In a quoted path, each byte of what can't be printed is `\x` and two lower-case hexadecimal digits, a
+  backslash is `\\`, a quote is `\'`, and the rest is as it is. Messages on standard error don't use
+  these quotes.
 - If two runs overlap while a file is moved or replaced, the one that saves last decides the path and
   the mark, even if it read the file first.
 - An `add` that names helpers replaces those of a catalog with no dumps even if it finds none itself.

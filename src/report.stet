@@ -1,6 +1,6 @@
 // Ranks a catalog's groups, and writes them out for people to read.
 
-import printf
+import system
 import ./catalog { Catalog, Digest, Member }
 import ./dump { Dump }
 import ./modules { Frame }
@@ -201,7 +201,37 @@ fn stack_line(stack: [Frame], most: Size, known: Symbols) -> Text {
 }
 
 fn listed_path(member: Member) -> Text {
-  // Whoever uploaded a dump may have chosen its name.
-  path = printf.replace_control_chars(member.path)
+  path = printable_path(member.path)
   if member.is_replaced { "{path} [replaced]" } else { path }
+}
+
+spec fn is_safe_to_print(text: Str) -> Bool {
+  every c in text.chars.remaining() { not c.is_unsafe_to_print() }
+}
+
+// Whoever uploaded a dump may have chosen its name. One that isn't safe to print, or that looks
+// quoted already, is quoted as bash reads it: $'d/a\xff'.
+fn printable_path(path: Str) -> Text {
+  claim is_safe_to_print(result)
+
+  if not path.starts_with("$'") and not path.chars.any(c => c.is_unsafe_to_print()) { return path }
+
+  var quoted = "$'"
+  for c in path.chars {
+    invariant is_safe_to_print(quoted)
+
+    if c.is_unsafe_to_print() {
+      // The character may stand for a byte that isn't UTF-8.
+      for byte in system.raw_name_bytes("{c}") {
+        invariant is_safe_to_print(quoted)
+
+        quoted.add("\\x{Int(byte).hex(2)}")
+      }
+    } else {
+      if c is '\\' | '\'' { quoted.push('\\') }
+      quoted.push_char(c)
+    }
+  }
+
+  quoted + "'"
 }

@@ -1,5 +1,5 @@
+import printf
 import sha256
-import system
 import ./catalog { Arrival }
 import ./fixtures { Letter, frames, generated_frames }
 import ./modules { ModuleTable }
