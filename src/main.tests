@@ -452,6 +452,19 @@ test "a first add of a mistyped folder doesn't fix the helpers" with scenarios {
   })
 }
 
+fn warning(helper: Str) -> Text {
+  "dumpsort: warning: the helper {helper} matches no call in these dumps, and changing it takes a "
+    + "new catalog\n"
+}
+
+test "a mistyped helper is warned of as it's fixed for good, and not again" with scenarios {
+  with_tool(() => {
+    expect run_command("add monday --helper mylgo")
+      == CommandResult { stdout: after_monday, stderr: warning("mylgo") }
+    expect run_command("add tuesday --helper mylgo") == CommandResult { stdout: after_tuesday }
+  })
+}
+
 // `kept` is what the helpers leave of the stack "klm".
 table Naming | options: Str                          | kept: Str {
   nothing    | ""                                    | "klm"
