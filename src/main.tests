@@ -465,6 +465,97 @@ test "a mistyped helper is warned of as it's fixed for good, and not again" with
   })
 }
 
+// These letters fill a signature, so any call beyond them is too far out to be in it.
+const filler = "ghijklmnopqrstuvwxyz"
+
+// `calls` has the letters that the helper matches.
+table Candidate | helper: Str     | calls: Str {
+  whole_module  | "app"           | "abghijklmnopqrstuvwxyz"
+  offset_a      | "app+0x61"      | "a"
+  offset_b      | "app+0x62"      | "b"
+  called_name   | "libabort:die"  | "!"
+  other_name    | "libabort:quit" | ""
+  mistyped      | "mylgo"         | ""
+  built_in      | "libpanic"      | ""
+}
+
+table Calls | letters: Str {
+  a         | "a"
+  b         | "b"
+  abort     | "!"
+  many      | filler
+}
+
+type Stacks = List<List<Calls>> where it.size <= 2
+data HelperAttempt { asked: List<Candidate>, stacks: Stacks }
+type HelperAttempts = List<HelperAttempt> where it.size <= 4
+
+test "just the add that brings the first dumps warns, of just the helpers that match no call" (
+  attempts: HelperAttempts,
+) with scenarios {
+  set_time_limit(120s)
+  with_tool(() => {
+    write_file("m", "module libabort 0x1000\n0x21 die\n0x22 quit\n")
+    expect run_command("symbols m").exit_code == 0
+
+    var kept = Set<Candidate>(), has_dumps = false
+    for at, attempt in attempts {
+      stacks = attempt.stacks.map(stack => stack.map(calls => calls.letters).join(""))
+      for id, stack in stacks { write_file("{at}/{id}", dump_of(stack)) }
+
+      // This has every call, but can't be read.
+      write_file("{at}/damaged", dump_of("!ab") + [0])
+
+      options = attempt.asked.map(candidate => " --helper {candidate.helper}").join("")
+      result = run_command("add {at}{options}")
+
+      if not has_dumps and not attempt.asked.is_empty() { kept = Set.of(attempt.asked) }
+      is_refused = not attempt.asked.is_empty() and Set.of(attempt.asked) != kept
+      is_first = not has_dumps and not stacks.is_empty()
+      has_dumps = has_dumps or is_first
+
+      unmatched = kept.filter(candidate => {
+        candidate is not :built_in and not stacks.join("").bytes.any(c => candidate.calls.has(c))
+      })
+
+      expected = if is_first { unmatched.map(candidate => warning(candidate.helper)) } else { [] }
+      expect result.exit_code == if is_refused { 2 } else { 1 }
+      expect result.stderr.cut('\n').1 == expected.join("")
+    }
+  })
+}
+
+test "an add that's refused for a forgotten map leaves the warning to the one that isn't"
+    with scenarios {
+  with_maps(() => {
+    expect run_command("symbols next.map").exit_code == 0
+    expect_refused("add monday --helper mylgo", forgotten(["app 0x1000 has no map, and monday/1"]))
+    expect run_command("add monday --helper mylgo --unnamed").stderr == warning("mylgo")
+  })
+}
+
+test "of two adds at once, the one whose dumps come first warns" with scenarios {
+  with_tool(() => {
+    write_file("other.out", "")
+    first = run_interrupted("add monday/1 --helper mylgo", _ => {
+      write_file("other.out", run_command("add tuesday/4 --helper mylgo").stderr)
+    })
+
+    is_ahead = saved_catalog().members.value_at(0).path == "monday/1"
+    expect (first.stderr, read_file("other.out") else panic("it was written"))
+      == if is_ahead { (warning("mylgo"), "") } else { ("", warning("mylgo")) }
+  })
+}
+
+test "whatever fails, a mistyped helper is never fixed without a word" with scenarios {
+  with_tool(() => {
+    var result = CommandResult {}
+    simulate(() => { result = run_command("add monday/1 --helper mylgo") })
+    again = run_command("add monday/1 --helper mylgo")
+    expect (result.stderr + again.stderr).contains(warning("mylgo"))
+  })
+}
+
 // `kept` is what the helpers leave of the stack "klm".
 table Naming | options: Str                          | kept: Str {
   nothing    | ""                                    | "klm"
