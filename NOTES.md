@@ -34,6 +34,8 @@
 16. A map whose last line doesn't end in a newline is refused, whatever that line holds.
 17. Every listed path names exactly its own file, on one line, with nothing in it that could drive a
     terminal.
+18. The `add` that gives a catalog its first dumps warns of each of its helpers that matches no call in
+    them, even one that an earlier `add` named. No refused or later `add` does.
 
 ## Other rules
 - In three cases, all depths of a recursion from one up land together, but the crash with no
@@ -100,6 +102,11 @@
   the mark, even if it read the file first.
 - An `add` that names helpers replaces those of a catalog with no dumps even if it finds none itself.
   Only deleting such a catalog takes it back to having no helpers.
+- A helper is matched by any call in a dump that can be read, even one that's folded away, too far out or
+  matched by another helper too. One that's named twice gets one warning. A built-in one gets none, even
+  if it's named, as in `--helper libabort`, but a function in its module may.
+- That warning comes just before the save, so that a kill can't lose it. So an `add` whose save then
+  fails has given it too, and gives it again when it's rerun.
 - Every file below a folder is tried, whatever its name. Links to folders, links that leave the
   folder and pipes are reported as skipped. The catalog isn't, and nor is the hidden file of a save
   that didn't finish.

@@ -23,12 +23,13 @@ pub data Batch {
   symbols: Symbols,
   arrivals: List<Arrival> = [],
   skipped: List<Skipped> = [],
+  helpers_called: Set<Helper> = Set(),  // Those that match a call in one of the arrivals.
 }
 
 // `below` is its path from the place that the command line named.
 data Found { below: Text, path: Path }
 
-type Outcome = arrived(Arrival) | skipped(Skipped)
+type Outcome = arrived(Arrival, helpers_called: List<Helper>) | skipped(Skipped)
 
 // Reads each file, and all that's below each folder. A file that can't be read doesn't stop the
 // rest.
@@ -45,7 +46,10 @@ pub fn read_batch(places: [Path], helpers: [Helper], known: Symbols, catalog_pat
 
   for outcome in cores.map(files, file => read_outcome(file, helpers, known)) {
     match outcome {
-      :arrived(arrival) => batch.arrivals.push(arrival)
+      :arrived(arrival, called) => {
+        batch.arrivals.push(arrival)
+        batch.helpers_called.extend(called)
+      }
       :skipped(skipped) => batch.skipped.push(skipped)
     }
   }
@@ -117,25 +121,24 @@ fn look_up(folder: io.Folder, name: Str) -> io.Stat {
 }
 
 fn read_outcome(path: Path, helpers: [Helper], known: Symbols) -> Outcome {
-  :arrived(read_arrival(path, helpers, known)) catch e {
+  (crash, digest) = read_dump(path) catch e {
     reason = match e {
       io.Error(error) => "{error.reason}"
       Unreadable(problem) => Text(problem.message)
     }
 
-    :skipped(Skipped { path, reason })
+    return :skipped(Skipped { path, reason })
   }
-}
 
-fn read_arrival(path: Path, helpers: [Helper], known: Symbols) -> Arrival {
-  (crash, digest) = read_dump(path)
-  Arrival {
+  arrival = Arrival {
     digest,
     path: path.display(),
     fault: crash.fault,
     signature: signature.of(crash, helpers, known),
     builds: signature.builds_relied_on(crash, helpers, known),
   }
+
+  :arrived(arrival, signature.helpers_called(crash, helpers, known))
 }
 
 pub fn read_dump(path: Path) -> (Dump, Digest) {

@@ -150,6 +150,11 @@ fn add_to_saved(batch: Batch, options: AddOptions, catalog_path: Path) -> Catalo
     into.helpers == batch.helpers and into.symbols == batch.symbols and arrivals == batch.arrivals
   }
 
+  // No catalog gains its first dumps until its helpers have been checked against them.
+  claim before Catalog.add(into, arrivals) {
+    if into.members.is_empty() and not arrivals.is_empty() { warn_of_idle_helpers(batch) called }
+  }
+
   var sorted = Catalog(batch.helpers)
   io.update(catalog_path, saved => {
     sorted = if saved is some(file) { catalog_file.decode(file) } else { Catalog(batch.helpers) }
@@ -159,6 +164,9 @@ fn add_to_saved(batch: Batch, options: AddOptions, catalog_path: Path) -> Catalo
     sorted.offer_helpers(options.helpers)
     if sorted.helpers != batch.helpers or sorted.symbols != batch.symbols { fail Outdated {} }
     if not options.unnamed { check_maps(batch, sorted) }
+
+    // This comes before the save, which may land even if it reports an error or the run is killed.
+    if sorted.members.is_empty() and not batch.arrivals.is_empty() { warn_of_idle_helpers(batch) }
     sorted.add(batch.arrivals)
     catalog_file.encode(sorted)
   })
@@ -169,6 +177,18 @@ fn add_to_saved(batch: Batch, options: AddOptions, catalog_path: Path) -> Catalo
 fn check_maps(batch: Batch, sorted: Catalog) {
   forgotten = sorted.forgotten_maps(batch.arrivals)
   if not forgotten.is_empty() { fail ForgottenMaps { dumps: forgotten } }
+}
+
+// A catalog's first dumps fix its helpers, and one that matches none of their calls may be
+// mistyped.
+fn warn_of_idle_helpers(batch: Batch) {
+  for helper in Set.of(batch.helpers) {
+    if batch.helpers_called.has(helper) or helper.is_built_in() { continue }
+    complain(
+      "warning: the helper {helper} matches no call in these dumps, and changing it takes a new "
+        + "catalog"
+    )
+  }
 }
 
 fn give_maps(files: [Path], options: SymbolsOptions, catalog_path: Path) {

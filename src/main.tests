@@ -1256,7 +1256,8 @@ test "a stale map is corrected before its release's dumps come" with scenarios {
 
       """
 
-    expect run_command("add r1 --helper libnet:log_error") == CommandResult { stdout: first }
+    expect run_command("add r1 --helper libnet:log_error")
+      == CommandResult { stdout: first, stderr: warning("libnet:log_error") }
 
     write_file(
       "v2.map",

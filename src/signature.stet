@@ -58,6 +58,28 @@ fn Helper.covers(self, frame: Frame, known: Symbols) -> Bool {
   @offset is none or (not frame.is_named and @offset == frame.number)
 }
 
+// Returns true for a helper that's skipped without being asked for.
+pub fn Helper.is_built_in(self) -> Bool {
+  @offset is none and @name is none and system_helpers.has(@module)
+}
+
+// Returns the helpers that match any of the dump's calls, in its signature or not.
+pub fn helpers_called(crash: Dump, helpers: [Helper], known: Symbols) -> List<Helper> {
+  claim every helper: Helper {
+    result.has(helper)
+      == (helpers.has(helper) and any address in crash.calls {
+        crash.loaded.locate(address) is some(at) and helper.covers(known.frame_at(at), known)
+      })
+  }
+
+  if helpers.is_empty() { return [] }
+
+  // A deep stack is mostly the same few calls.
+  frames =
+    Set.of(crash.calls).filter_map(address => known.frame_at(try crash.loaded.locate(address)))
+  helpers.filter(helper => frames.any(frame => helper.covers(frame, known)))
+}
+
 // Returns none for a helper, and for code in no module, whose address means nothing in another run.
 fn telling_frame(address: u32, loaded: ModuleTable, helpers: [Helper], known: Symbols) -> Frame? {
   frame = known.frame_at(try loaded.locate(address))
