@@ -1614,6 +1614,111 @@ test "an earlier release's paths are quoted too" with scenarios {
   })
 }
 
+const in_mylog: u32 = 0x10_0000
+
+// A call is an offset in app, or with `in_mylog` added, in mylog.
+fn logged_dump(id: u64, calls: [u32], fault: Fault = :bad_read) -> List<u8> {
+  app = Module { name: module_name("app"), base: 0x100_0000 * u32(id), size: 0x1_0000 }
+  mylog = Module { name: module_name("mylog"), base: app.base + in_mylog, size: 0x1_0000 }
+  wren.write_dump(Process {
+    crash_id: id,
+    fault,
+    modules: [app, mylog],
+    calls: calls.map(call => app.base + call),
+  })
+}
+
+test "a week of odd names, a mistyped helper and overwritten stacks" with scenarios {
+  scenarios.run(main, autostart: false, () => {
+    write_file(
+      "v1.map",
+      "module app 0x10000\n0x0 main\n0x100 parse_header\n0x200 f\n0x300 g\n0x400 h\n",
+    )
+    expect run_command("symbols v1.map").exit_code == 0
+
+    paths = ["d/a\t1.dmp", "d/b\nit's\\é.dmp", "d/c it's\\é.dmp", "d/d\u{202e}.dmp", "$'e'"]
+    for id, path in paths {
+      write_file(path, logged_dump(u64(id + 1), [in_mylog + 0x40, 0x100, 0]))
+    }
+
+    first = """
+      5 dumps in 1 group, 1 new
+
+      1. G1  5 dumps (100.0%)  NEW
+         typical: $'d/a\\x091.dmp' (bad read)
+         stack:   app:parse_header < app:main
+
+      """
+
+    expect run_command(`add d "\$'e'" --helper mylgo --helper mylog`)
+      == CommandResult { stdout: first, stderr: warning("mylgo") }
+
+    write_file("d/a\t1.dmp", logged_dump(6, [0x200, 0], :bad_write))
+    second = """
+      6 dumps in 2 groups, 1 new
+
+      1. G1  5 dumps (83.3%)
+         typical: $'d/b\\x0ait\\'s\\\\é.dmp' (bad read)
+         stack:   app:parse_header < app:main
+
+      2. G2  1 dump (16.7%)  NEW
+         typical: $'d/a\\x091.dmp' (bad write)
+         stack:   app:f < app:main
+
+      """
+
+    expect run_command("add 'd/a\t1.dmp'") == CommandResult { stdout: second }
+    expect run_command("members G1").stdout.lines() == [
+      `$'d/a\x091.dmp' [replaced]`,
+      `$'d/b\x0ait\'s\\é.dmp'`,
+      `d/c it's\é.dmp`,
+      `$'d/d\xe2\x80\xae.dmp'`,
+      `$'$\'e\''`,
+    ]
+
+    var calls: List<u32> = [0x400, 0x200]
+    for turns in 0..3 {
+      file = logged_dump(u64(turns + 7), calls + [0])
+      write_file("smashed/{turns}.dmp", overrun(file, calls.size - 1, [0x4141_4141]))
+      calls.extend([0x300, 0x200])
+    }
+
+    smashed = """
+      9 dumps in 4 groups, 2 new
+
+      2. G3  2 dumps (22.2%)  NEW
+         typical: smashed/1.dmp (bad read)
+         stack:   app:h < app:f < app:g
+
+      4. G4  1 dump (11.1%)  NEW
+         typical: smashed/0.dmp (bad read)
+         stack:   app:h
+
+      """
+
+    expect run_command("add smashed --top 0") == CommandResult { stdout: smashed }
+  })
+}
+
+test "the place of the fault isn't a call, so a helper that's given by it is warned of"
+    with scenarios {
+  with_tool(() => {
+    write_file("one.dmp", logged_dump(1, [in_mylog + 0x40, 0x200, 0]))
+    expect run_command("show one.dmp").stdout.starts_with("fault:     bad read at mylog+0x5c\n")
+    ranking = """
+      1 dump in 1 group, 1 new
+
+      1. G1  1 dump (100.0%)  NEW
+         typical: one.dmp (bad read)
+         stack:   mylog+0x40 < app+0x200 < app+0x0
+
+      """
+
+    expect run_command("add one.dmp --helper mylog+0x5c")
+      == CommandResult { stdout: ranking, stderr: warning("mylog+0x5c") }
+  })
+}
+
 test "sample writes dumps that can be read" with scenarios {
   with_tool(() => {
     expect run_command("sample --out d --count 2 --seed 7") == CommandResult {}

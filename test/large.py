@@ -70,6 +70,12 @@ write_dump("deep/no-recursion", list(range(10, 1_000_010)))
 write_dump("deep/no-recursion-shallow", list(range(10, 26)))
 add("deep", "6 dumps in 3 groups")
 
+# The first helper matches only the outermost of a million calls, and the second matches none.
+matched, idle = f"app+{16 * 1_000_009:#x}", "app+0x1"
+command = [os.environ["PROGRAM"], "add", "deep", "--helper", matched, "--helper", idle]
+warnings = subprocess.run(command, capture_output=True, text=True, check=True, timeout=60).stderr
+assert len(warnings.splitlines()) == 1 and f" {idle} " in warnings
+
 # Two releases have 200,000 functions each, in opposite orders, and each crash happens in both.
 FUNCTIONS = 200_000
 releases = {0x1000_0000: range(FUNCTIONS), 0x2000_0000: range(FUNCTIONS)[::-1]}
