@@ -63,7 +63,8 @@
 - A call is named only if it's to the very offset that a map lists, and not to one inside a function.
 - In a map, a line may have spaces or tabs before and after its fields, but a comment's `#` has to be
   the line's first character. Hexadecimal digits may be in either case. A module's name and size are
-  ones that a dump could give. A map with no build, even an empty file, is refused by its file's name alone.
+  ones that a dump could give. A map with no build, even an empty file, is refused by its file's
+  name alone.
 - A last line with no newline is named as cut short, even if it's bad too, unless an earlier one is bad.
 - A build may be given no functions, and then has a map all the same. One that comes twice in a file,
   or in one command, has been given twice, so it needs the same functions both times.
