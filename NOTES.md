@@ -1,10 +1,5 @@
 # Notes
 
-## Open questions about the spec
-- Should a path that itself ends in ` [replaced]` be quoted? As it is, its line is the same as that of a
-  replaced dump with the shorter name, which strains rule 17. It isn't quoted today, since the owner
-  listed the paths that are, and asked for all others to be printed as before.
-
 ## Rules that must always hold
 1. Every dump that can be read is in exactly one group, and is counted once.
 2. Dumps that differ only in where their modules were loaded are in the same group. This covers
@@ -33,7 +28,7 @@
 15. Each of a catalog's named helpers is in one of its maps.
 16. A map whose last line doesn't end in a newline is refused, whatever that line holds.
 17. Every listed path names exactly its own file, on one line, with nothing in it that could drive a
-    terminal.
+    terminal. The one exception is a path that itself ends in ` [replaced]`, which stays unquoted.
 18. The `add` that gives a catalog its first dumps warns of each of its helpers that matches no call in
     them, even one that an earlier `add` named. No refused or later `add` does.
 
@@ -50,8 +45,9 @@
     `main walk list item walk spin spin ...` lands apart from `main walk spin spin ...`. Joining them
     would part overflows that are together today: those in one function that a runaway cycle calls
     from several places.
-- An overflow that happens in a function outside its cycle is grouped under that function. Dropping
-  those calls would part crashes that differ only in depth.
+- An overflow that happens in a function outside its cycle is grouped under that function, unless it's
+  also running further out: `main fmt spin ... spin fmt` goes under `spin`. Dropping the calls outside
+  the cycle would part crashes that differ only in depth.
 - The program counter isn't used, since it may have come from an overwritten stack. So all dumps with
   no usable frames share one group.
 - Files with the same bytes are one dump, so a folder can be added again without counting anything
