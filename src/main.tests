@@ -1,36 +1,14 @@
 // These tests run the real main on a simulated machine.
 
-import crc
 import sim
 import server/scenarios {
   CommandResult, check_all_or_nothing, check_concurrent, read_file, read_file_bytes, run_command,
   write_file,
 }
 import ./dump { Fault }
-import ./fixtures { Letter, frames, module_name }
-import ./modules { Module }
+import ./fixtures { Letter, frames }
+import ./scenes/dumps { Bases, dump_in, dump_of, in_library, module_at, overrun, release_dump }
 import ./wren { Process }
-
-type Page = u16 where it >= 1
-data Bases { app: Page = 1, library: Page = 1 }
-
-// A lower-case letter is a function in app, and "!" is one in libabort.
-fn dump_of(
-  stack: [u8],
-  id: u64 = 0,
-  bases: Bases = Bases {},
-  fault: Fault = :bad_read,
-) -> List<u8> {
-  app = Module { name: module_name("app"), base: u32(bases.app) * 0x2000, size: 0x1000 }
-  library = Module {
-    name: module_name("libabort"),
-    base: u32(bases.library) * 0x2000 + 0x1000,
-    size: 0x1000,
-  }
-
-  calls = stack.map(letter => (if letter == '!' { library.base } else { app.base }) + letter)
-  wren.write_dump(Process { crash_id: id, fault, modules: [app, library], calls })
-}
 
 fn with_tool(scene: fn()) {
   scenarios.run(main, autostart: false, () => {
@@ -103,22 +81,6 @@ test "load addresses and recursion depth don't part two dumps" (
   })
 }
 
-// Writes over the stack from the record of the call at this depth, as an overrun of its locals
-// does.
-fn overrun(take file: List<u8>, depth: Int, words: [u32]) -> List<u8> {
-  file.truncate(file.size - dump.checksum_size)
-  address_to_position = 32 + 24 * Int(file.load_le32(28)) - Int(file.load_le32(24))
-  var record = Int(file.load_le32(20)) + address_to_position
-  for _ in 0..depth { record = Int(file.load_le32(record)) + address_to_position }
-
-  for i, word in words.first_items((file.size - record) / 4) {
-    file.store_le32(record + 4 * i, word)
-  }
-
-  file.put_le32(crc.crc32(0, file))
-  file
-}
-
 test "an overrun whose text looks like an address in a module doesn't start a group"
     with scenarios {
   text: List<u32> = [0x0a0a_0a0a, 0x0a0a_0a0a, 0x0a0a_0a0a]
@@ -188,7 +150,7 @@ test "a zero byte on a link can part one crash by depth" with scenarios {
 test "a call that doesn't move with its module can part one crash by load address" with scenarios {
   with_tool(() => {
     for id, base in [u32(0x1000_0000), u32(0x4100_0000)] {
-      app = Module { name: module_name("app"), base, size: 0x200_0000 }
+      app = module_at("app", base, 0x200_0000)
       crash = Process { crash_id: 0, fault: :bad_read, modules: [app], calls: [0x4141_4141, base] }
       write_file("{id}", wren.write_dump(crash))
     }
@@ -782,20 +744,12 @@ fn saved_groups() -> Map<Text, Size> {
   Map.of(sorted.members.values(), member => (member.path, sorted.stacks.value_at(member.stack)))
 }
 
-// A crash at this offset in app, called from app+0x0. A bad write happens in libc+0x40 below it.
-fn crash_at(offset: u32, fault: Fault, id: u64) -> List<u8> {
-  app = Module { name: module_name("app"), base: 0x100_0000 * u32(2 * id + 1), size: 0x1_0000 }
-  libc = Module { name: module_name("libc"), base: app.base + 0x100_0000, size: 0x1_0000 }
-  var calls: List<u32> = [app.base + offset, app.base]
-  if fault is :bad_write { calls.insert(0, libc.base + 0x40) }
-  wren.write_dump(Process { crash_id: id, fault, modules: [app, libc], calls })
-}
-
 test "a week of slips, moves and late dumps" with scenarios {
   scenarios.run(main, autostart: false, () => {
-    write_file("monday/a.dmp", crash_at(0x1000, :bad_write, id: 1))
-    write_file("monday/b.dmp", crash_at(0x1000, :bad_write, id: 2))
-    write_file("monday/c.dmp", crash_at(0x2000, :divide_by_zero, id: 3))
+    memcpy = in_library + 0x40
+    write_file("monday/a.dmp", release_dump(1, :bad_write, [memcpy, 0x1000, 0]))
+    write_file("monday/b.dmp", release_dump(2, :bad_write, [memcpy, 0x1000, 0]))
+    write_file("monday/c.dmp", release_dump(3, :divide_by_zero, [0x2000, 0]))
     expect run_command("add mondya") == CommandResult {
       exit_code: 1,
       stdout: "0 dumps in 0 groups, 0 new\n",
@@ -819,11 +773,11 @@ test "a week of slips, moves and late dumps" with scenarios {
     expect run_command("show monday/a.dmp --catalog typo.catalog")
       == CommandResult { exit_code: 2, stderr: "dumpsort: typo.catalog: no such file or folder\n" }
 
-    write_file("archive/c.dmp", crash_at(0x2000, :divide_by_zero, id: 3))
+    write_file("archive/c.dmp", release_dump(3, :divide_by_zero, [0x2000, 0]))
     expect run_command("add archive")
       == CommandResult { stdout: first.replace("monday/c.dmp", "archive/c.dmp") }
 
-    write_file("monday/a.dmp", crash_at(0x3000, :bad_read, id: 4))
+    write_file("monday/a.dmp", release_dump(4, :bad_read, [0x3000, 0]))
     replaced = """
       4 dumps in 3 groups, 1 new
 
@@ -845,8 +799,8 @@ test "a week of slips, moves and late dumps" with scenarios {
     expect run_command("members G1")
       == CommandResult { stdout: "monday/a.dmp [replaced]\nmonday/b.dmp\n" }
 
-    write_file("late/a.dmp", crash_at(0x1000, :bad_write, id: 1))
-    write_file("late/e.dmp", crash_at(0x1000, :bad_write, id: 5))
+    write_file("late/a.dmp", release_dump(1, :bad_write, [memcpy, 0x1000, 0]))
+    write_file("late/e.dmp", release_dump(5, :bad_write, [memcpy, 0x1000, 0]))
     late = """
       5 dumps in 3 groups, 0 new
 
@@ -1035,22 +989,6 @@ test "whatever fails, the catalog has all of the maps or none" with scenarios {
   with_maps(() => check_all_or_nothing("symbols app.map next.map"))
 }
 
-const in_library: u32 = 0x100_0000
-
-// A crash in the build of app that has this size. A call is an offset in app, or with `in_library`
-// added, in a library. That's libnet for a bad read, and otherwise libc.
-fn release_dump(size: u32, fault: Fault, id: u64, calls: [u32]) -> List<u8> {
-  app = Module { name: module_name("app"), base: 0x200_0000 * u32(id), size }
-  name = module_name(if fault is :bad_read { "libnet" } else { "libc" })
-  library = Module { name, base: app.base + in_library, size: 0x1_0000 }
-  wren.write_dump(Process {
-    crash_id: id,
-    fault,
-    modules: [app, library],
-    calls: calls.map(call => app.base + call),
-  })
-}
-
 fn forgotten(lines: [Str]) -> Text {
   lines.map(line => "{line} calls it\ndumpsort: ").join("")
     + "nothing was added: give the maps to `dumpsort symbols`, or use --unnamed"
@@ -1059,9 +997,9 @@ fn forgotten(lines: [Str]) -> Text {
 test "each forgotten build is named, and one that's already unnamed isn't refused again"
     with scenarios {
   with_maps(() => {
-    write_file("d/1", release_dump(0x3000, :abort, 1, [in_library, 0]))
-    write_file("d/2", release_dump(0x3000, :abort, 2, [0]))
-    write_file("d/3", release_dump(0x4000, :abort, 3, [0]))
+    write_file("d/1", release_dump(1, :abort, [in_library, 0], size: 0x3000))
+    write_file("d/2", release_dump(2, :abort, [0], size: 0x3000))
+    write_file("d/3", release_dump(3, :abort, [0], size: 0x4000))
     expect run_command("add monday").exit_code == 0
     expect run_command("symbols next.map").exit_code == 0
     move_file("monday/1", "d/moved")
@@ -1094,10 +1032,10 @@ test "calls with the same names land together, whatever their builds, bases and 
     write_file("m", map)
     write_file(
       "old",
-      release_dump(0x100, fault, 1, (inner + cycle + outer).map(letter => u32(letter))),
+      release_dump(1, fault, (inner + cycle + outer).map(letter => u32(letter)), size: 0x100),
     )
     deep = inner + cycle + cycle + outer
-    write_file("new", release_dump(0x200, fault, 2, deep.map(letter => 199 - u32(letter))))
+    write_file("new", release_dump(2, fault, deep.map(letter => 199 - u32(letter)), size: 0x200))
     expect run_command("symbols m").exit_code == 0
     expect heading(run_command("add old new")) == "2 dumps in 1 group, 1 new"
     expect saved_catalog().stacks.size == 1
@@ -1113,9 +1051,9 @@ test "a bug is followed into the next release" with scenarios {
     expect run_command("symbols v1.map")
       == CommandResult { stdout: "app 0x10000  4 functions\nlibc 0x10000  1 function\n" }
 
-    (v1, v2, v3, memcpy) = (u32(0x10000), u32(0x10100), u32(0x10200), in_library + 0x40)
-    write_file("monday/a.dmp", release_dump(v1, :bad_write, 1, [memcpy, 0x1000, 0x2000, 0]))
-    write_file("monday/b.dmp", release_dump(v1, :bad_write, 2, [
+    (v2, v3, memcpy) = (u32(0x10100), u32(0x10200), in_library + 0x40)
+    write_file("monday/a.dmp", release_dump(1, :bad_write, [memcpy, 0x1000, 0x2000, 0]))
+    write_file("monday/b.dmp", release_dump(2, :bad_write, [
       memcpy,
       0x1000,
       0x2000,
@@ -1123,8 +1061,11 @@ test "a bug is followed into the next release" with scenarios {
       0x2000,
       0,
     ]))
-    write_file("monday/c.dmp", release_dump(v1, :bad_write, 3, [memcpy, 0x1040, 0]))
-    write_file("monday/d.dmp", release_dump(v1, :bad_read, 4, [0x4000, in_library + 0x20, 0]))
+    write_file("monday/c.dmp", release_dump(3, :bad_write, [memcpy, 0x1040, 0]))
+    write_file(
+      "monday/d.dmp",
+      release_dump(4, :bad_read, [0x4000, in_library + 0x20, 0], library: "libnet"),
+    )
     monday = """
       4 dumps in 3 groups, 3 new
 
@@ -1144,16 +1085,13 @@ test "a bug is followed into the next release" with scenarios {
 
     expect run_command("add monday --helper libc:memcpy") == CommandResult { stdout: monday }
 
-    write_file("tuesday/e.dmp", release_dump(v2, :bad_write, 18, [
-      memcpy,
-      0x1040,
-      0x2040,
-      0x2040,
-      0x10,
-    ]))
-    write_file("tuesday/f.dmp", release_dump(v2, :divide_by_zero, 6, [0x1000, 0x2040, 0x10]))
-    write_file("tuesday/g.dmp", release_dump(v1, :bad_write, 7, [memcpy, 0x1040, 0]))
-    write_file("tuesday/h.dmp", release_dump(v2, :bad_write, 8, [memcpy, 0x3000, 0x10]))
+    write_file(
+      "tuesday/e.dmp",
+      release_dump(18, :bad_write, [memcpy, 0x1040, 0x2040, 0x2040, 0x10], size: v2),
+    )
+    write_file("tuesday/f.dmp", release_dump(6, :divide_by_zero, [0x1000, 0x2040, 0x10], size: v2))
+    write_file("tuesday/g.dmp", release_dump(7, :bad_write, [memcpy, 0x1040, 0]))
+    write_file("tuesday/h.dmp", release_dump(8, :bad_write, [memcpy, 0x3000, 0x10], size: v2))
     expect_refused("add tuesday", forgotten(["app 0x10100 has no map, and tuesday/e.dmp"]))
 
     write_file(
@@ -1207,7 +1145,7 @@ test "a bug is followed into the next release" with scenarios {
 
     expect run_command("show tuesday/e.dmp") == CommandResult { stdout: shown }
 
-    write_file("stray/i.dmp", release_dump(v3, :bad_write, 9, [memcpy, 0x1000, 0x2000, 0]))
+    write_file("stray/i.dmp", release_dump(9, :bad_write, [memcpy, 0x1000, 0x2000, 0], size: v3))
     stray = """
       9 dumps in 5 groups, 1 new
 
@@ -1239,10 +1177,10 @@ test "a stale map is corrected before its release's dumps come" with scenarios {
       stdout: "app 0x10000  4 functions\napp 0x10100  3 functions\nlibnet 0x10000  2 functions\n",
     }
 
-    (v1, v2) = (u32(0x10000), u32(0x10100))
-    write_file("r1/a.dmp", release_dump(v1, :bad_read, 1, [0x1000, 0x1040, 0]))
-    write_file("r1/b.dmp", release_dump(v1, :bad_read, 2, [0x1000, 0x1040, 0]))
-    write_file("r1/c.dmp", release_dump(v1, :divide_by_zero, 3, [0x2000, 0]))
+    v2: u32 = 0x10100
+    write_file("r1/a.dmp", release_dump(1, :bad_read, [0x1000, 0x1040, 0], library: "libnet"))
+    write_file("r1/b.dmp", release_dump(2, :bad_read, [0x1000, 0x1040, 0], library: "libnet"))
+    write_file("r1/c.dmp", release_dump(3, :divide_by_zero, [0x2000, 0]))
     first = """
       3 dumps in 2 groups, 2 new
 
@@ -1284,9 +1222,12 @@ test "a stale map is corrected before its release's dumps come" with scenarios {
 
     expect run_command("report") == CommandResult { stdout: first }
 
-    write_file("r2/a.dmp", release_dump(v2, :bad_read, 4, [0x1010, 0x1050, 0]))
-    write_file("r2/b.dmp", release_dump(v2, :divide_by_zero, 5, [0x2010, 0]))
-    write_file("r2/c.dmp", release_dump(v2, :bad_write, 6, [0x3000, 0]))
+    write_file(
+      "r2/a.dmp",
+      release_dump(4, :bad_read, [0x1010, 0x1050, 0], size: v2, library: "libnet"),
+    )
+    write_file("r2/b.dmp", release_dump(5, :divide_by_zero, [0x2010, 0], size: v2))
+    write_file("r2/c.dmp", release_dump(6, :bad_write, [0x3000, 0], size: v2))
     expect signature_line("r2/b.dmp") == "signature: app:draw < app:main"
     second = """
       6 dumps in 3 groups, 1 new
@@ -1481,8 +1422,8 @@ test "a map is corrected unless a dump has called its build, and no crash is eve
         }
         :crash(release, letters) => {
           calls = letters.map(letter => u32(letter))
-          write_file("d/{id}", release_dump(0x100 * release, :abort, u64(id + 1), calls))
-          write_file("twins/{id}", release_dump(0x100 * release, :abort, u64(id + 20), calls))
+          write_file("d/{id}", release_dump(u64(id + 1), :abort, calls, size: 0x100 * release))
+          write_file("twins/{id}", release_dump(u64(id + 20), :abort, calls, size: 0x100 * release))
           expect run_command("add d/{id}").exit_code == 0
           if not calls.is_empty() { called.add(release) }
         }
@@ -1559,9 +1500,7 @@ test "the advice for an earlier release's maps works, and warns of each way that
     advice = run_command("symbols --replace v2.map").stderr
     if is_one_gone { remove_files("a/1-000001.dmp") }
     if new_build is some(size) {
-      app = Module { name: module_name("app"), base: 0x1000, size }
-      crash = Process { crash_id: 1, fault: :abort, modules: [app], calls: [app.base] }
-      write_file("a/new", wren.write_dump(crash))
+      write_file("a/new", dump_in([module_at("app", 0x1000, size)], [0], 1, :abort))
     }
 
     expect run_command("add a").exit_code == 0
@@ -1614,20 +1553,6 @@ test "an earlier release's paths are quoted too" with scenarios {
   })
 }
 
-const in_mylog: u32 = 0x10_0000
-
-// A call is an offset in app, or with `in_mylog` added, in mylog.
-fn logged_dump(id: u64, calls: [u32], fault: Fault = :bad_read) -> List<u8> {
-  app = Module { name: module_name("app"), base: 0x100_0000 * u32(id), size: 0x1_0000 }
-  mylog = Module { name: module_name("mylog"), base: app.base + in_mylog, size: 0x1_0000 }
-  wren.write_dump(Process {
-    crash_id: id,
-    fault,
-    modules: [app, mylog],
-    calls: calls.map(call => app.base + call),
-  })
-}
-
 test "a week of odd names, a mistyped helper and overwritten stacks" with scenarios {
   scenarios.run(main, autostart: false, () => {
     write_file(
@@ -1638,7 +1563,10 @@ test "a week of odd names, a mistyped helper and overwritten stacks" with scenar
 
     paths = ["d/a\t1.dmp", "d/b\nit's\\é.dmp", "d/c it's\\é.dmp", "d/d\u{202e}.dmp", "$'e'"]
     for id, path in paths {
-      write_file(path, logged_dump(u64(id + 1), [in_mylog + 0x40, 0x100, 0]))
+      write_file(
+        path,
+        release_dump(u64(id + 1), :bad_read, [in_library + 0x40, 0x100, 0], library: "mylog"),
+      )
     }
 
     first = """
@@ -1653,7 +1581,7 @@ test "a week of odd names, a mistyped helper and overwritten stacks" with scenar
     expect run_command(`add d "\$'e'" --helper mylgo --helper mylog`)
       == CommandResult { stdout: first, stderr: warning("mylgo") }
 
-    write_file("d/a\t1.dmp", logged_dump(6, [0x200, 0], :bad_write))
+    write_file("d/a\t1.dmp", release_dump(6, :bad_write, [0x200, 0], library: "mylog"))
     second = """
       6 dumps in 2 groups, 1 new
 
@@ -1678,7 +1606,7 @@ test "a week of odd names, a mistyped helper and overwritten stacks" with scenar
 
     var calls: List<u32> = [0x400, 0x200]
     for turns in 0..3 {
-      file = logged_dump(u64(turns + 7), calls + [0])
+      file = release_dump(u64(turns + 7), :bad_read, calls + [0], library: "mylog")
       write_file("smashed/{turns}.dmp", overrun(file, calls.size - 1, [0x4141_4141]))
       calls.extend([0x300, 0x200])
     }
@@ -1703,7 +1631,10 @@ test "a week of odd names, a mistyped helper and overwritten stacks" with scenar
 test "the place of the fault isn't a call, so a helper that's given by it is warned of"
     with scenarios {
   with_tool(() => {
-    write_file("one.dmp", logged_dump(1, [in_mylog + 0x40, 0x200, 0]))
+    write_file(
+      "one.dmp",
+      release_dump(1, :bad_read, [in_library + 0x40, 0x200, 0], library: "mylog"),
+    )
     expect run_command("show one.dmp").stdout.starts_with("fault:     bad read at mylog+0x5c\n")
     ranking = """
       1 dump in 1 group, 1 new
