@@ -7,52 +7,13 @@ import server/scenarios {
 }
 import ./dump { Fault }
 import ./fixtures { Letter, frames }
-import ./scenes/dumps { Bases, dump_in, dump_of, in_library, module_at, overrun, release_dump }
 import ./wren { Process }
-
-fn with_tool(scene: fn()) {
-  scenarios.run(main, autostart: false, () => {
-    write_file("monday/1", dump_of("xam"))
-    write_file("monday/2", dump_of("ybm"))
-    write_file("monday/late/3", dump_of("!ybbbm", bases: Bases { app: 9, library: 4 }))
-    write_file("tuesday/4", dump_of("zm", fault: :abort))
-    write_file("tuesday/5", dump_of("xaam"))
-    write_file("tuesday/6", dump_of("xacm"))
-    scene()
-  })
+import ./scenes/dumps { Bases, dump_in, dump_of, in_library, module_at, overrun, release_dump }
+import ./scenes/tool {
+  after_monday, after_tuesday, expect_refused, forgotten, heading, is_at_or_below, move_file,
+  remove_files, run_interrupted, saved_catalog, saved_groups, signature_line, warning,
+  with_empty_disk, with_maps, with_tool,
 }
-
-const after_monday = """
-  3 dumps in 2 groups, 2 new
-
-  1. G1  2 dumps (66.7%)  NEW
-     typical: monday/2 (bad read)
-     stack:   app+0x79 < app+0x62 < app+0x6d
-
-  2. G2  1 dump (33.3%)  NEW
-     typical: monday/1 (bad read)
-     stack:   app+0x78 < app+0x61 < app+0x6d
-
-  """
-
-const after_tuesday = """
-  6 dumps in 3 groups, 1 new
-
-  1. G2  3 dumps (50.0%)
-     typical: monday/1 (bad read)
-     stack:   app+0x78 < app+0x61 < app+0x6d
-
-  2. G1  2 dumps (33.3%)
-     typical: monday/2 (bad read)
-     stack:   app+0x79 < app+0x62 < app+0x6d
-
-  3. G3  1 dump (16.7%)  NEW
-     typical: tuesday/4 (abort)
-     stack:   app+0x7a < app+0x6d
-
-  """
-
-fn heading(result: CommandResult) -> Text { result.stdout.cut('\n').0 }
 
 test "groups keep their names as their ranks change, and a repeated add changes nothing"
     with scenarios {
@@ -160,11 +121,6 @@ test "a call that doesn't move with its module can part one crash by load addres
   })
 }
 
-fn signature_line(path: Str) -> Text {
-  run_command("show {path}").stdout.lines().first_where(line => line.starts_with("signature:"))
-    else panic("the dump can be shown")
-}
-
 test "files that can't be read are named, and the rest are sorted" with scenarios {
   with_tool(() => {
     write_file("monday/notes", "not a dump")
@@ -190,32 +146,6 @@ test "an entry that can't be looked up is named, and dumps are found at any dept
     result = run_command("add monday")
     expect result.exit_code == 1 and heading(result) == "3 dumps in 3 groups, 3 new"
     expect result.stderr == "dumpsort: skipped monday/late: access is denied\n"
-  })
-}
-
-// More file operations than any command here makes.
-const max_operations = 90
-
-// Runs the command once for each of its file operations, and does `meanwhile` just before that one.
-// That's given the command's process.
-fn run_interrupted(arguments: Str, meanwhile: concurrent fn(Int)) -> CommandResult {
-  operation = each(1..=max_operations)
-  (result, interruption) = sim.pause_at_file_operation(
-    operation,
-    5s,  // A file operation that takes 30 s fails as busy.
-    () => run_command(arguments),
-    process => meanwhile(process),
-  )
-  if operation == max_operations { expect interruption is none }
-  result
-}
-
-fn is_at_or_below(path: Str, place: Str) -> Bool { path == place or path.starts_with("{place}/") }
-
-fn remove_files(place: Str) {
-  scenarios.main_host().edit_disk(disk => {
-    disk.files.retain((path, _) => not is_at_or_below(path, place))
-    disk.folders.retain((path, _) => not is_at_or_below(path, place))
   })
 }
 
@@ -266,11 +196,6 @@ test "a folder's dumps are added in order of their paths" with scenarios {
     expect run_command("add d").exit_code == 0
     expect run_command("members G1").stdout.lines() == paths
   })
-}
-
-fn move_file(from: Str, to: Str) {
-  write_file(to, read_file_bytes(from) else panic("it was written"))
-  remove_files(from)
 }
 
 test "a dump that's moved and added again is listed where it is now" with scenarios {
@@ -412,11 +337,6 @@ test "a first add of a mistyped folder doesn't fix the helpers" with scenarios {
     expect run_command("add monday --helper app+0x61").exit_code == 0
     expect signature_line("monday/1") == "signature: app+0x78 < app+0x6d"
   })
-}
-
-fn warning(helper: Str) -> Text {
-  "dumpsort: warning: the helper {helper} matches no call in these dumps, and changing it takes a "
-    + "new catalog\n"
 }
 
 test "a mistyped helper is warned of as it's fixed for good, and not again" with scenarios {
@@ -735,17 +655,8 @@ test "whatever fails below a folder, no dump is dropped in silence" with scenari
   })
 }
 
-fn saved_catalog() -> Catalog {
-  catalog_file.decode(read_file_bytes("dumpsort.catalog") else panic("the catalog is gone"))
-}
-
-fn saved_groups() -> Map<Text, Size> {
-  sorted = saved_catalog()
-  Map.of(sorted.members.values(), member => (member.path, sorted.stacks.value_at(member.stack)))
-}
-
 test "a week of slips, moves and late dumps" with scenarios {
-  scenarios.run(main, autostart: false, () => {
+  with_empty_disk(() => {
     memcpy = in_library + 0x40
     write_file("monday/a.dmp", release_dump(1, :bad_write, [memcpy, 0x1000, 0]))
     write_file("monday/b.dmp", release_dump(2, :bad_write, [memcpy, 0x1000, 0]))
@@ -837,26 +748,6 @@ test "a week of slips, moves and late dumps" with scenarios {
   })
 }
 
-// The dumps of `with_tool` are of the build app 0x1000.
-fn with_maps(scene: fn()) {
-  with_tool(() => {
-    write_file("app.map", "module app 0x1000\n0x79 zoom\n0x78 draw\n0x61 walk\n0x6d main\n")
-    write_file("again.map", "module app 0x1000\n0x6d main\n0x61 walk\n0x78 draw\n0x79 zoom\n")
-    write_file(
-      "other.map",
-      "module new 0x1\nmodule app 0x1000\n0x78 zoom\n0x79 draw\n0x61 walk\n0x6d main\n",
-    )
-    write_file("next.map", "module app 0x2000\n0x0 main\nmodule app 0x900\n")
-    scene()
-  })
-}
-
-fn expect_refused(arguments: Str, message: Str) {
-  before = read_file_bytes("dumpsort.catalog")
-  expect run_command(arguments) == CommandResult { exit_code: 2, stderr: "dumpsort: {message}\n" }
-  expect read_file_bytes("dumpsort.catalog") == before
-}
-
 test "symbols lists the builds by name and size, and changes no group or flag" with scenarios {
   with_maps(() => {
     expect_refused("symbols", "dumpsort.catalog: no such file or folder")
@@ -892,7 +783,7 @@ test "a build takes the same functions again, and a refused map saves nothing" w
 const cut_short = "the file may be cut short: it must end in a newline"
 
 test "a map that's cut short in a line is refused, with or without --replace" with scenarios {
-  scenarios.run(main, autostart: false, () => {
+  with_empty_disk(() => {
     write_file("cut.map", "module app 0x10000\n0x0 main\n0x100 parse_he")
     expect_refused("symbols cut.map", "cut.map:3: {cut_short}")
 
@@ -989,11 +880,6 @@ test "whatever fails, the catalog has all of the maps or none" with scenarios {
   with_maps(() => check_all_or_nothing("symbols app.map next.map"))
 }
 
-fn forgotten(lines: [Str]) -> Text {
-  lines.map(line => "{line} calls it\ndumpsort: ").join("")
-    + "nothing was added: give the maps to `dumpsort symbols`, or use --unnamed"
-}
-
 test "each forgotten build is named, and one that's already unnamed isn't refused again"
     with scenarios {
   with_maps(() => {
@@ -1043,7 +929,7 @@ test "calls with the same names land together, whatever their builds, bases and 
 }
 
 test "a bug is followed into the next release" with scenarios {
-  scenarios.run(main, autostart: false, () => {
+  with_empty_disk(() => {
     write_file(
       "v1.map",
       "module libc 0x10000\n0x40 memcpy\n\nmodule app 0x10000\n0x0 main\n0x1000 parse_header\n0x1040 draw_row\n0x2000 walk\n",
@@ -1166,7 +1052,7 @@ test "a bug is followed into the next release" with scenarios {
 }
 
 test "a stale map is corrected before its release's dumps come" with scenarios {
-  scenarios.run(main, autostart: false, () => {
+  with_empty_disk(() => {
     write_file(
       "v1.map",
       "module app 0x10000\n0x0 main\n0x1000 parse_header\n0x1040 read_file\n0x2000 draw\n",
@@ -1554,7 +1440,7 @@ test "an earlier release's paths are quoted too" with scenarios {
 }
 
 test "a week of odd names, a mistyped helper and overwritten stacks" with scenarios {
-  scenarios.run(main, autostart: false, () => {
+  with_empty_disk(() => {
     write_file(
       "v1.map",
       "module app 0x10000\n0x0 main\n0x100 parse_header\n0x200 f\n0x300 g\n0x400 h\n",
