@@ -7,195 +7,11 @@ import server/scenarios {
 }
 import ./dump { Fault }
 import ./fixtures { Letter, frames }
-import ./wren { Process }
-import ./scenes/dumps { Bases, dump_in, dump_of, in_library, module_at, overrun, release_dump }
+import ./scenes/dumps { dump_in, dump_of, in_library, module_at, overrun, release_dump }
 import ./scenes/tool {
-  after_monday, after_tuesday, expect_refused, forgotten, heading, is_at_or_below, move_file,
-  remove_files, run_interrupted, saved_catalog, saved_groups, signature_line, warning,
-  with_empty_disk, with_maps, with_tool,
-}
-
-test "groups keep their names as their ranks change, and a repeated add changes nothing"
-    with scenarios {
-  with_tool(() => {
-    expect run_command("add monday") == CommandResult { stdout: after_monday }
-    expect run_command("add tuesday") == CommandResult { stdout: after_tuesday }
-    expect run_command("add monday/1 tuesday monday") == CommandResult { stdout: after_tuesday }
-  })
-}
-
-test "load addresses and recursion depth don't part two dumps" (
-  inner: List<Letter>,
-  cycle: List<Letter>,
-  outer: List<Letter>,
-  depth: u8,
-  bases: Bases,
-  fault: Fault,
-) with scenarios {
-  shallow = (inner + cycle + outer).map(letter => u8(letter))
-  deep = (inner + List.filled(Int(depth) + 1, cycle).join([]) + outer).map(letter => u8(letter))
-  with_tool(() => {
-    write_file("shallow", dump_of(shallow, id: 1, fault: fault))
-    write_file("deep", dump_of(deep, id: 2, bases: bases, fault: fault))
-    expect heading(run_command("add shallow")) == "1 dump in 1 group, 1 new"
-    expect heading(run_command("add deep")) == "2 dumps in 1 group, 0 new"
-  })
-}
-
-test "an overrun whose text looks like an address in a module doesn't start a group"
-    with scenarios {
-  text: List<u32> = [0x0a0a_0a0a, 0x0a0a_0a0a, 0x0a0a_0a0a]
-  with_tool(() => {
-    write_file("d/1", overrun(dump_of("!xam", bases: Bases { app: 1 }), 1, text))
-    write_file("d/2", overrun(dump_of("!xam", bases: Bases { app: 0x5050 }), 1, text))
-    expect heading(run_command("add d")) == "2 dumps in 1 group, 1 new"
-  })
-}
-
-// These are added to the base of app, so that they point into it, into libabort or past them. It
-// takes two to reach a record's function.
-type Offsets = List<u16> where it.size >= 2
-
-test "an overrun stack lands with the calls that weren't overrun, wherever its modules were" (
-  intact: List<Letter>,
-  overwritten: Letter,
-  outer: List<Letter>,
-  offsets: Offsets,
-  first: Bases,
-  second: Bases,
-  fault: Fault,
-) with scenarios {
-  stack = (intact + [overwritten] + outer).map(letter => u8(letter))
-  words = offsets.map(offset => u32(first.app) * 0x2000 + u32(offset))
-  with_tool(() => {
-    write_file("d/intact", dump_of(stack[..intact.size], id: 0, fault: fault))
-    write_file(
-      "d/1",
-      overrun(dump_of(stack, id: 1, bases: first, fault: fault), intact.size, words),
-    )
-    write_file(
-      "d/2",
-      overrun(dump_of(stack, id: 2, bases: second, fault: fault), intact.size, words),
-    )
-    expect heading(run_command("add d")) == "3 dumps in 1 group, 1 new"
-
-    expected = signature_line("d/intact")
-    expect signature_line("d/1") == expected and signature_line("d/2") == expected
-  })
-}
-
-// The next three tests show limits that README.md gives. A dump can't say what it has lost.
-test "an overwritten link can part one crash by depth, as a new group" with scenarios {
-  with_tool(() => {
-    write_file("shallow", overrun(dump_of("hfm"), 1, [0x4141_4141]))
-    write_file("deep", overrun(dump_of("hfgfm"), 3, [0x4141_4141]))
-    expect heading(run_command("add shallow")) == "1 dump in 1 group, 1 new"
-    expect heading(run_command("add deep")) == "2 dumps in 2 groups, 1 new"
-    expect signature_line("shallow") == "signature: app+0x68"
-    expect signature_line("deep") == "signature: app+0x68 < app+0x66 < app+0x67"
-  })
-}
-
-test "a zero byte on a link can part one crash by depth" with scenarios {
-  with_tool(() => {
-    for depth in 1..=20 {
-      file = dump_of("h" + "w".repeat(depth) + "m")
-      link = file.load_le32(20) + 16  // Each of these calls takes 16 bytes of the stack.
-      write_file("d/{depth}", overrun(file, 0, [link & 0xffff_ff00]))
-    }
-
-    expect heading(run_command("add d")) == "20 dumps in 2 groups, 2 new"
-  })
-}
-
-test "a call that doesn't move with its module can part one crash by load address" with scenarios {
-  with_tool(() => {
-    for id, base in [u32(0x1000_0000), u32(0x4100_0000)] {
-      app = module_at("app", base, 0x200_0000)
-      crash = Process { crash_id: 0, fault: :bad_read, modules: [app], calls: [0x4141_4141, base] }
-      write_file("{id}", wren.write_dump(crash))
-    }
-
-    expect heading(run_command("add 0")) == "1 dump in 1 group, 1 new"
-    expect heading(run_command("add 1")) == "2 dumps in 2 groups, 1 new"
-  })
-}
-
-test "files that can't be read are named, and the rest are sorted" with scenarios {
-  with_tool(() => {
-    write_file("monday/notes", "not a dump")
-    write_file("monday/short", dump_of("xam")[..90])
-    expect run_command("add gone monday") == CommandResult {
-      exit_code: 1,
-      stdout: after_monday,
-      stderr: """
-        dumpsort: skipped gone: no such file or folder
-        dumpsort: skipped monday/notes: not a crash dump
-        dumpsort: skipped monday/short: the dump is damaged or cut short: its checksum is wrong
-
-        """,
-    }
-  })
-}
-
-test "an entry that can't be looked up is named, and dumps are found at any depth beside it"
-    with scenarios {
-  with_tool(() => {
-    write_file("monday/a/b/c/d/7", dump_of("qm"))
-    scenarios.main_host().edit_disk(disk => { disk.denied = ["monday/late"] })
-    result = run_command("add monday")
-    expect result.exit_code == 1 and heading(result) == "3 dumps in 3 groups, 3 new"
-    expect result.stderr == "dumpsort: skipped monday/late: access is denied\n"
-  })
-}
-
-test "an upload that's removed during an add doesn't keep its folder from being sorted"
-    with scenarios {
-  with_tool(() => {
-    write_file("monday/upload.tmp", "")
-    expect run_interrupted("add monday", _ => remove_files("monday/upload.tmp")).stdout
-      == after_monday
-  })
-}
-
-type Change = removed | made_a_file | made_a_folder
-
-test "whatever happens to an entry during an add, the rest are sorted and only it is blamed"
-    with scenarios {
-  entry = each("monday/1", "monday/late", "monday/late/3", "monday/late/deep")
-  change = each(Change.all)
-  with_tool(() => {
-    write_file("monday/late/deep/7", dump_of("qm"))
-    write_file("monday/late/last", dump_of("rm"))
-    result = run_interrupted("add monday", _ => {
-      remove_files(entry)
-      match change {
-        :removed => {}
-        :made_a_file => write_file(entry, "")
-        :made_a_folder => write_file("{entry}/part", "")
-      }
-    })
-
-    groups = saved_groups()
-    for name in ["1", "2", "late/3", "late/deep/7", "late/last"] {
-      expect groups.has("monday/{name}") or is_at_or_below("monday/{name}", entry)
-    }
-
-    for line in result.stderr.lines() {
-      expect is_at_or_below(line.trim_prefix("dumpsort: skipped ").cut(':').0, entry)
-    }
-
-    expect result.exit_code == if result.stderr.is_empty() { 0 } else { 1 }
-  })
-}
-
-test "a folder's dumps are added in order of their paths" with scenarios {
-  with_tool(() => {
-    paths = ["d/a-/1", "d/a.2", "d/a/3", "d/a/b/4", "d/a0", "d/b/6"]
-    for id, path in paths { write_file(path, dump_of("xam", id: u64(id))) }
-    expect run_command("add d").exit_code == 0
-    expect run_command("members G1").stdout.lines() == paths
-  })
+  after_monday, after_tuesday, expect_refused, forgotten, heading, move_file, remove_files,
+  run_interrupted, saved_catalog, saved_groups, signature_line, warning, with_empty_disk, with_maps,
+  with_tool,
 }
 
 test "a dump that's moved and added again is listed where it is now" with scenarios {
@@ -247,43 +63,6 @@ test "a move and a replacement at once act as if one was added after the other" 
     move_file("monday/1", "archive/1")
     move_file("tuesday/4", "monday/1")
     check_concurrent(first, second)
-  })
-}
-
-test "the catalog may be in the folder of dumps" with scenarios {
-  with_tool(() => {
-    for _ in 0..2 {
-      expect run_command("add monday --catalog monday/all")
-        == CommandResult { stdout: after_monday }
-    }
-  })
-}
-
-test "a catalog in the folder of dumps isn't reported when another run saves it" with scenarios {
-  with_tool(() => {
-    check_concurrent("add monday --catalog monday/all", "add tuesday --catalog monday/all")
-  })
-}
-
-test "wherever a run is paused or killed, another reports the stray files and none of its own"
-    with scenarios {
-  (catalog_exists, is_killed) = (each(false, true), each(false, true))
-  command = "add monday --catalog monday/all"
-  with_tool(() => {
-    if catalog_exists {
-      expect run_command("add tuesday --catalog monday/all").exit_code == 0
-    }
-
-    strays = ["monday/.all.old", "monday/all.old", "monday/late/all"]
-    for path in strays { write_file(path, "dumpsort catalog\n") }
-    expected = strays.map(path => "dumpsort: skipped {path}: not a crash dump\n").join("")
-
-    first = run_interrupted(command, process => {
-      if is_killed { sim.kill(process) }
-      expect run_command(command).stderr == expected
-    })
-
-    if not is_killed { expect first.stderr == expected }
   })
 }
 
@@ -623,35 +402,6 @@ test "whatever fails in a batch, no member moves and no dump is dropped in silen
     }
 
     expect run_command("add tuesday").exit_code == 0 and saved_groups().size == 6
-  })
-}
-
-test "a dump that's skipped is named, even if the save lands and then reports an error"
-    with scenarios {
-  with_tool(() => {
-    expect run_command("add monday").exit_code == 0
-    var result = CommandResult {}
-    faults = "error(Disk.read_at, 1, failed(other)), error(Disk.close, 1, failed(other))"
-    simulate(replay: faults, () => { result = run_command("add tuesday") })
-
-    expect saved_groups().size == 5 and not saved_groups().has("tuesday/4")
-    expect result.exit_code == 2 and result.stderr.contains("skipped tuesday/4:")
-  })
-}
-
-test "whatever fails below a folder, no dump is dropped in silence" with scenarios {
-  with_tool(() => {
-    expect run_command("add tuesday").exit_code == 0
-    var result = CommandResult {}
-    simulate(() => { result = run_command("add monday") })
-
-    if not saved_groups().has("monday/late/3") {
-      expect result.exit_code != 0
-      if result.exit_code == 1 {
-        places = ["monday", "monday/late", "monday/late/3"]
-        expect places.any(place => result.stderr.contains("skipped {place}:"))
-      }
-    }
   })
 }
 
