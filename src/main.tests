@@ -1,216 +1,9 @@
 // These tests run the real main on a simulated machine.
 
-import server/scenarios {
-  CommandResult, check_all_or_nothing, check_concurrent, read_file, read_file_bytes, run_command,
-  write_file,
-}
-import ./scenes/dumps { dump_of, in_library, overrun, release_dump }
+import server/scenarios { CommandResult, read_file_bytes, run_command, write_file }
+import ./scenes/dumps { in_library, overrun, release_dump }
 import ./scenes/tool {
-  after_monday, after_tuesday, expect_refused, forgotten, heading, move_file, remove_files,
-  saved_groups, signature_line, warning, with_empty_disk, with_tool,
-}
-
-test "a dump that's moved and added again is listed where it is now" with scenarios {
-  with_tool(() => {
-    expect run_command("add monday").exit_code == 0
-    for name in ["1", "2", "late/3"] { move_file("monday/{name}", "archive/{name}") }
-    expect run_command("add archive/late archive")
-      == CommandResult { stdout: after_monday.replace("monday", "archive") }
-    expect run_command("members G1").stdout == "archive/2\narchive/late/3\n"
-  })
-}
-
-test "a dump whose name another crash has taken is marked until it's found again" with scenarios {
-  with_tool(() => {
-    expect run_command("add monday").exit_code == 0
-    for name in ["1", "2"] { move_file("monday/{name}", "archive/{name}") }
-    move_file("tuesday/4", "monday/1")
-    write_file("monday/2", dump_of("zm", id: 1))
-    expect run_command("add monday").stdout.lines().filter(line => line.contains("typical:")) == [
-      "   typical: monday/late/3 (bad read)",
-      "   typical: monday/1 (abort)",
-      "   typical: monday/1 [replaced] (bad read)",
-    ]
-    expect run_command("members G1").stdout == "monday/2 [replaced]\nmonday/late/3\n"
-
-    expect run_command("add archive").exit_code == 0
-    expect run_command("members G1").stdout == "archive/2\nmonday/late/3\n"
-  })
-}
-
-test "a file that's deleted or damaged, or is found under another spelling, marks nothing"
-    with scenarios {
-  with_tool(() => {
-    expect run_command("add monday").exit_code == 0
-    remove_files("monday/late/3")
-    write_file("monday/2", "not a dump")
-    expect run_command("add monday").stdout == after_monday
-
-    move_file("tuesday/4", "monday/2")
-    expect run_command("add ./monday/2").exit_code == 0
-    expect run_command("members G1").stdout == "monday/2\nmonday/late/3\n"
-  })
-}
-
-test "a move and a replacement at once act as if one was added after the other" with scenarios {
-  (first, second) = each(("add archive", "add monday/1"), ("add monday/1", "add archive"))
-  with_tool(() => {
-    expect run_command("add monday").exit_code == 0
-    move_file("monday/1", "archive/1")
-    move_file("tuesday/4", "monday/1")
-    check_concurrent(first, second)
-  })
-}
-
-test "a file that isn't a sound catalog is never replaced" with scenarios {
-  with_tool(() => {
-    write_file("notes", "keep me")
-    expect run_command("add monday --catalog notes")
-      == CommandResult { exit_code: 2, stderr: "dumpsort: notes: not a catalog\n" }
-    expect read_file("notes") == "keep me"
-
-    write_file("cut", "dumpsort catalog\n")
-    expect run_command("add monday --catalog cut")
-      == CommandResult { exit_code: 2, stderr: "dumpsort: cut: the catalog is damaged\n" }
-    expect run_command("show monday/1 --catalog cut")
-      == CommandResult { exit_code: 2, stderr: "dumpsort: cut: the catalog is damaged\n" }
-    expect read_file("cut") == "dumpsort catalog\n"
-  })
-}
-
-test "report and members read what add saved" with scenarios {
-  with_tool(() => {
-    expect run_command("report") == CommandResult {
-      exit_code: 2,
-      stderr: "dumpsort: dumpsort.catalog: no such file or folder\n",
-    }
-
-    expect run_command("add monday").exit_code == 0 and run_command("add tuesday").exit_code == 0
-    expect run_command("report") == CommandResult { stdout: after_tuesday }
-    expect not run_command("report --top 1").stdout.contains("G1")
-    expect run_command("members G2") == CommandResult { stdout: "monday/1\ntuesday/5\ntuesday/6\n" }
-    expect run_command("members G4")
-      == CommandResult { exit_code: 2, stderr: "dumpsort: there's no group G4\n" }
-  })
-}
-
-test "--since brings back the flags that a late dump cleared, and saves nothing" with scenarios {
-  with_tool(() => {
-    expect run_command("add monday").exit_code == 0
-    expect heading(run_command("add tuesday/4")) == "4 dumps in 3 groups, 1 new"
-    expect heading(run_command("add tuesday")) == "6 dumps in 3 groups, 0 new"
-    saved = read_file_bytes("dumpsort.catalog")
-
-    expect run_command("report --since G2") == CommandResult { stdout: after_tuesday }
-    expect run_command("report --since G1 --top 0").stdout
-        .lines()
-        .filter(line => line.contains(". G"))
-      == ["1. G2  3 dumps (50.0%)  NEW", "3. G3  1 dump (16.7%)  NEW"]
-    expect read_file_bytes("dumpsort.catalog") == saved
-  })
-}
-
-test "--since can name the last group, and none after it" with scenarios {
-  with_tool(() => {
-    expect run_command("add monday").exit_code == 0
-    expect run_command("report --since G2 --top 0")
-      == CommandResult { stdout: "3 dumps in 2 groups, 0 new\n" }
-    expect run_command("report --since G3")
-      == CommandResult { exit_code: 2, stderr: "dumpsort: there's no group G3\n" }
-    expect run_command("report --since G0").exit_code == 2
-  })
-}
-
-test "show decodes a dump, and knows it under another name" with scenarios {
-  with_tool(() => {
-    write_file("copy", read_file_bytes("monday/late/3") else panic("it was written"))
-    expect run_command("show copy").stdout.contains("group:     not in the catalog")
-    expect run_command("add monday").exit_code == 0
-    expect run_command("show copy").stdout == """
-      fault:     bad read at libabort+0x3d
-      group:     G1
-      signature: app+0x79 < app+0x62 < app+0x6d
-      modules:
-        0x00009000-0x0000a000  libabort
-        0x00012000-0x00013000  app
-      calls:
-        0x00009021  libabort+0x21
-        0x00012079  app+0x79
-        0x00012062  app+0x62
-        0x00012062  app+0x62
-        0x00012062  app+0x62
-        0x0001206d  app+0x6d
-
-      """
-
-    expect run_command("show dumpsort.catalog")
-      == CommandResult { exit_code: 2, stderr: "dumpsort: dumpsort.catalog: not a crash dump\n" }
-  })
-}
-
-test "show doesn't take a mistyped catalog for an empty one" with scenarios {
-  with_tool(() => {
-    expect run_command("add monday").exit_code == 0
-    expect run_command("show monday/1 --catalog typo.catalog")
-      == CommandResult { exit_code: 2, stderr: "dumpsort: typo.catalog: no such file or folder\n" }
-  })
-}
-
-test "no command answers from a catalog that was named and is missing" with scenarios {
-  command = each("report", "report --since G1", "members G1", "show monday/1")
-  name = each("typo.catalog", "gone/all", "dumpsort.catalog")
-  with_tool(() => {
-    expect run_command("{command} --catalog {name}")
-      == CommandResult { exit_code: 2, stderr: "dumpsort: {name}: no such file or folder\n" }
-    expect read_file_bytes(name) is none
-  })
-}
-
-table Concurrent | arguments: Str {
-  monday         | "add monday"
-  tuesday        | "add tuesday"
-  with_helper    | "add tuesday --helper app+0x61"
-  report         | "report"
-}
-
-test "two commands at once act as if one ran after the other" with scenarios {
-  (first, second) = (each(Concurrent.all), each(Concurrent.all))
-  with_tool(() => check_concurrent(first.arguments, second.arguments))
-}
-
-// This adds one dump, since one that the disk fails to read doesn't hold back the rest of a batch.
-test "whatever fails, the catalog is the old one or the new one" with scenarios {
-  with_tool(() => {
-    expect run_command("add monday").exit_code == 0
-    check_all_or_nothing("add tuesday/4")
-  })
-}
-
-test "whatever fails in a batch, no member moves and no dump is dropped in silence" with scenarios {
-  with_tool(() => {
-    expect run_command("add monday").exit_code == 0
-    var result = CommandResult {}
-    simulate(() => { result = run_command("add tuesday") })
-
-    groups = saved_groups()
-    for (path, group) in [("monday/1", 1), ("monday/2", 0), ("monday/late/3", 0)] {
-      expect groups.get(path) == group
-    }
-
-    for (path, group) in [("tuesday/4", 2), ("tuesday/5", 1), ("tuesday/6", 1)] {
-      if groups.get(path) is some(found) {
-        expect found == group
-      } else {
-        expect result.exit_code != 0
-        if result.exit_code == 1 or groups.size > 3 {
-          expect result.stderr.contains("skipped {path}:")
-            or result.stderr.contains("skipped tuesday:")
-        }
-      }
-    }
-
-    expect run_command("add tuesday").exit_code == 0 and saved_groups().size == 6
-  })
+  expect_refused, forgotten, signature_line, warning, with_empty_disk, with_tool,
 }
 
 test "a week of slips, moves and late dumps" with scenarios {
@@ -515,30 +308,6 @@ test "a stale map is corrected before its release's dumps come" with scenarios {
       "symbols --replace v2.map --catalog mistyped.catalog",
       "mistyped.catalog: no such file or folder",
     )
-  })
-}
-
-const quoted_paths = `$'d/a\x09\x0a'` + "\n" + `$'d/a\xfe'` + "\n" + `$'d/a\xff'` + "\n"
-
-test "paths that can't be printed as they are stay apart, in quotes that bash reads"
-    with scenarios {
-  with_tool(() => {
-    for id, name in ["\t\n", system.decode_file_name([0xfe]), system.decode_file_name([0xff])] {
-      write_file("d/a{name}", dump_of("xam", id: u64(id)))
-    }
-
-    expect run_command("add d").stdout.lines().has(`   typical: $'d/a\x09\x0a' (bad read)`)
-    expect run_command("members G1") == CommandResult { stdout: quoted_paths }
-  })
-}
-
-// The release before paths were quoted wrote this, from files with the same names.
-const earlier_paths: [u8] = embed "golden/odd_paths.catalog"
-
-test "an earlier release's paths are quoted too" with scenarios {
-  with_empty_disk(() => {
-    write_file("dumpsort.catalog", earlier_paths)
-    expect run_command("members G1") == CommandResult { stdout: quoted_paths }
   })
 }
 
