@@ -1,14 +1,9 @@
-import sha256
 import ./distance
-import ./fixtures { Letter, frames, generated_frames }
-
-fn arrival(id: Int, take signature: Signature) -> Arrival {
-  Arrival { digest: sha256.sha256("{id}"), path: "{id}.dmp", fault: :bad_read, signature }
-}
+import ./fixtures { Letter, arrival, frames, generated_frames }
 
 // Adds a new dump for each stack, and returns their groups.
 fn Catalog.add_stacks(edit self, stacks: [Str]) -> List<Int> {
-  arrivals = List.filled_by(stacks.size, i => arrival(@members.size + i, frames(stacks[i])))
+  arrivals = List.filled_by(stacks.size, i => arrival("{@members.size + i}", frames(stacks[i])))
   @add(arrivals)
   arrivals.map(added => Int(@group_of(added.digest) else panic("it was just added")))
 }
@@ -35,9 +30,9 @@ test "dumps with no usable frames have a group of their own" {
 
 test "a dump that's added again changes nothing, and its copies don't make it commoner" {
   var catalog = Catalog([])
-  copied = arrival(1, frames("abcz"))
-  catalog.add([copied, Arrival { ..copied, path: "copy" }, arrival(2, frames("abcd"))])
-  expect catalog.members.values().map(member => member.path) == ["1.dmp", "2.dmp"]
+  copied = arrival("1", frames("abcz"))
+  catalog.add([copied, arrival("1", frames("abcz"), path: "copy"), arrival("2", frames("abcd"))])
+  expect catalog.members.values().map(member => member.path) == ["1", "2"]
   expect catalog.founders == [frames("abcd")]
 
   before = copy catalog
@@ -48,8 +43,8 @@ test "a dump that's added again changes nothing, and its copies don't make it co
 // Catalogs from before there were marks can be in this state too.
 test "a file that changes between two reads lists both dumps, until another add reads it" {
   var catalog = Catalog([])
-  first = arrival(1, frames("a"))
-  second = Arrival { ..arrival(2, frames("a")), path: first.path }
+  first = arrival("1", frames("a"))
+  second = arrival("2", frames("a"), path: "1")
   catalog.add([first, second])
   expect catalog.members.map((_, member) => member.is_replaced) == [false, false]
 
@@ -85,7 +80,7 @@ test "matches a plain model, in whatever order a batch comes" (batches: List<Lis
       }
     }
 
-    arrivals = List.filled_by(stacks.size, i => arrival(all.size + i, stacks[i]))
+    arrivals = List.filled_by(stacks.size, i => arrival("{all.size + i}", stacks[i]))
     catalog.add(arrivals.reversed())
     all.extend(arrivals)
     expect catalog.founders == founders and catalog.members.size == all.size

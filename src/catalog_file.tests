@@ -1,6 +1,4 @@
-import sha256
-import ./catalog { Arrival }
-import ./fixtures { Letter, generated_frames, module_name }
+import ./fixtures { Letter, arrival, generated_frames, module_name }
 import ./modules { ModuleName }
 import ./signature { Helper }
 import ./symbols
@@ -9,13 +7,7 @@ type Letters = List<Letter> where it.size <= 5
 
 fn catalog_of(stacks: [List<Letter>]) -> Catalog {
   var sorted = Catalog([Helper { module: module_name("mylog"), offset: 16 }])
-  for id, stack in stacks {
-    digest = sha256.sha256("{id}")
-    sorted.add([
-      Arrival { digest, path: "{id}", fault: :abort, signature: generated_frames(stack) },
-    ])
-  }
-
+  for id, stack in stacks { sorted.add([arrival("{id}", generated_frames(stack))]) }
   sorted
 }
 
@@ -30,7 +22,7 @@ test "a catalog reads back as it was written, in the same order" (stacks: List<L
 
 test "a mark reads back" {
   var sorted = catalog_of([['a']])
-  sorted.add([Arrival { digest: sha256.sha256("other"), path: "0", fault: :abort, signature: [] }])
+  sorted.add([arrival("other", path: "0")])
   expect decode(encode(sorted)).members.map((_, member) => member.is_replaced) == [true, false]
 }
 
@@ -85,7 +77,7 @@ test "a catalog from the first release still has its groups" {
 
 test "a catalog from the first release refuses every map, even after more dumps" {
   var sorted = decode(first_release)
-  sorted.add([Arrival { digest: sha256.sha256(""), path: "", fault: :abort, signature: [] }])
+  sorted.add([arrival("later")])
   sorted = decode(encode(sorted))
   expect sorted.add_map(symbols.parse("module other 0x1\n")[0]) fails :unknown_builds
 }

@@ -1,6 +1,10 @@
 // Helpers that several modules' tests share.
 
+import sha256
+import ./catalog { Arrival, Digest }
+import ./dump { Fault }
 import ./modules { Frame, ModuleName }
+import ./signature { Signature }
 
 // Generated stacks use few functions, so that they overlap and recurse.
 pub type Letter = u8 where 'a' <= it <= 'f'
@@ -16,4 +20,16 @@ pub fn frames(letters: [u8]) -> List<Frame> {
 
 pub fn generated_frames(letters: [Letter]) -> List<Frame> {
   frames(letters.map(letter => u8(letter)))
+}
+
+pub fn digest_of(name: Str) -> Digest { sha256.sha256(name) }
+
+// Arrivals with one name are the same dump. It's found at that name, unless it's given a `path`.
+pub fn arrival(
+  name: Str,
+  take stack: Signature = [],
+  path: Str? = none,
+  fault: Fault = :bad_read,
+) -> Arrival {
+  Arrival { digest: digest_of(name), path: path else name, fault, signature: stack }
 }

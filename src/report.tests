@@ -1,14 +1,11 @@
 import printf
-import sha256
 import ./catalog { Arrival }
-import ./fixtures { Letter, frames, generated_frames }
+import ./fixtures { Letter, arrival, digest_of, frames, generated_frames }
 import ./modules { ModuleTable }
 
 // Each dump is a path and a stack.
 fn add(edit sorted: Catalog, dumps: [(Str, Str)]) {
-  sorted.add(dumps.map(((path, stack)) => {
-    Arrival { digest: sha256.sha256(path), path, fault: :bad_read, signature: frames(stack) }
-  }))
+  sorted.add(dumps.map(((path, stack)) => arrival(path, frames(stack))))
 }
 
 fn two_batches() -> Catalog {
@@ -55,8 +52,8 @@ test "the printed ranking agrees with the lists of members" (
     if not batch.is_empty() { old_groups = sorted.founders.size }
     var arrivals = List<Arrival>()
     for letters in batch {
-      (path, stack) = ("{stacks.size}", generated_frames(letters))
-      arrivals.push(Arrival { digest: sha256.sha256(path), path, fault: :abort, signature: stack })
+      stack = generated_frames(letters)
+      arrivals.push(arrival("{stacks.size}", stack, fault: :abort))
       stacks.push(stack)
     }
 
@@ -103,11 +100,8 @@ data Sighting { crash: CrashId, path: Letter }
 test "paths, marks and typical dumps match a plain model" (batches: List<List<Sighting>>) {
   var sorted = Catalog([]), paths = Map<CrashId, Letter>(), replaced = Set<CrashId>()
   for batch in batches {
-    sorted.add(batch.map(seen => Arrival {
-      digest: sha256.sha256("{seen.crash}"),
-      path: "{Char(seen.path)}",
-      fault: :abort,
-      signature: frames(crash_stacks[seen.crash]),
+    sorted.add(batch.map(seen => {
+      arrival("{seen.crash}", frames(crash_stacks[seen.crash]), "{Char(seen.path)}", :abort)
     }))
 
     for seen in batch { _ = paths.get_or_insert(seen.crash, seen.path) }
@@ -126,7 +120,7 @@ test "paths, marks and typical dumps match a plain model" (batches: List<List<Si
     })
 
     for group in 0..sorted.founders.size {
-      listed = shown.filter(((crash, _)) => sorted.group_of(sha256.sha256("{crash}")) == group)
+      listed = shown.filter(((crash, _)) => sorted.group_of(digest_of("{crash}")) == group)
       expect members(sorted, GroupName { group }) == listed.map(((_, line)) => "{line}\n").join("")
 
       best_first = listed.sorted_by(((crash, _)) => {
@@ -223,7 +217,7 @@ test "any path is listed as exactly its own name, safely and on one line" (piece
     expect listed == path
   }
 
-  sorted.add([Arrival { digest: [0; 32], path, fault: :abort, signature: [] }])
+  sorted.add([arrival("another {path}", path: path)])
   expect members(sorted, GroupName { group: 0 }) == "{listed} [replaced]\n"
 }
 
@@ -242,7 +236,7 @@ test "a dump's details say what's missing from it" {
     is_stack_broken: true,
   }
 
-  expect details(crash, sha256.sha256(""), Catalog([])) == """
+  expect details(crash, digest_of(""), Catalog([])) == """
     fault:     bad instruction at an address in no module
     group:     not in the catalog
     signature: no usable frames

@@ -1,6 +1,6 @@
-import sha256
-import ./catalog { Arrival, Catalog }
+import ./catalog { Catalog }
 import ./dump
+import ./fixtures { arrival }
 import ./signature
 import ./symbols { Symbols }
 
@@ -10,15 +10,8 @@ test "sorting the samples finds exactly one group for each bug" {
   for (seed, bug_count) in [(1, 12), (2, 30)] {
     made = List.filled_by(150, number => sample(u32(seed), number, BugCount(bug_count)))
     arrivals = made.map(each => {
-      file = wren.write_dump(each.process)
-      crash = dump.decode(file)
-      digest = sha256.sha256(file)
-      Arrival {
-        digest,
-        path: "",
-        fault: crash.fault,
-        signature: signature.of(crash, [], Symbols {}),
-      }
+      crash = dump.decode(wren.write_dump(each.process))
+      arrival("{each.process.crash_id}", signature.of(crash, [], Symbols {}), fault: crash.fault)
     })
 
     sorted.add(arrivals)
