@@ -1,11 +1,13 @@
 // Which helpers a catalog takes, and the warning of those that match no call.
 
-import server/scenarios { CommandResult, check_concurrent, read_file, run_command, write_file }
+import server/scenarios {
+  CommandResult, check_concurrent, read_file, read_file_bytes, run_command, write_file,
+}
 import ../fixtures { frames }
 import ./dumps { dump_of, in_library, release_dump }
 import ./tool {
-  after_monday, after_tuesday, expect_refused, forgotten, heading, run_interrupted, saved_catalog,
-  signature_line, warning, with_maps, with_tool,
+  after_monday, after_tuesday, expect_refused, forgotten, heading, remove_files, run_interrupted,
+  saved_catalog, signature_line, warning, with_maps, with_tool,
 }
 
 test "a catalog remembers its helpers, and refuses others" with scenarios {
@@ -233,5 +235,23 @@ test "whatever fails, a mistyped helper is never fixed without a word" with scen
     simulate(() => { result = run_command("add monday/1 --helper mylgo") })
     again = run_command("add monday/1 --helper mylgo")
     expect (result.stderr + again.stderr).contains(warning("mylgo"))
+  })
+}
+
+test "an add whose catalog is deleted under it warns if its dumps start the next one"
+    with scenarios {
+  options = each("", "--helper mylgo")
+  with_tool(() => {
+    expect run_command("add tuesday/4 --helper mylgo").exit_code == 0
+    result = run_interrupted("add monday/1 {options}", _ => remove_files("dumpsort.catalog"))
+
+    // The catalog may have been deleted after the save, or just before it.
+    if read_file_bytes("dumpsort.catalog") is none { return }
+    sorted = saved_catalog()
+    is_warned = sorted.members.size == 1 and not sorted.helpers.is_empty()
+
+    // An update starts again if its file is deleted under it, so the warning may come twice.
+    once = warning("mylgo")
+    expect result.stderr.replace(once + once, once) == if is_warned { once } else { "" }
   })
 }

@@ -77,6 +77,22 @@ test "a map is too late once a call in its build has been sorted, unless it was 
   })
 }
 
+test "of several maps that are refused, the first is named" with scenarios {
+  with_maps(() => {
+    write_file("emptied.map", "module app 0x2000\n")
+    expect run_command("add monday").exit_code == 0
+    expect run_command("symbols next.map").exit_code == 0
+    expect_refused(
+      "symbols app.map emptied.map",
+      "can't take a map for app 0x1000: its dumps have been sorted without a map",
+    )
+    expect_refused(
+      "symbols emptied.map app.map",
+      "can't take a map for app 0x2000: it already has a map with other functions",
+    )
+  })
+}
+
 test "the catalog records which of its mapped builds the sorted dumps call" with scenarios {
   with_maps(() => {
     expect run_command("symbols app.map next.map").exit_code == 0

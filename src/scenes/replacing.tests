@@ -83,6 +83,19 @@ test "a map that dumps were sorted with can be given again, but not corrected" w
   })
 }
 
+test "a build that's given twice is named before a lost helper or a map that's in use"
+    with scenarios {
+  with_maps(() => {
+    write_file("none.map", "module app 0x1000\n")
+    expect run_command("symbols app.map").exit_code == 0
+    expect run_command("add monday --helper app:walk").exit_code == 0
+    expect_refused(
+      "symbols --replace {each("none.map app.map", "app.map none.map")}",
+      "can't take a map for app 0x1000: it's given twice, with other functions",
+    )
+  })
+}
+
 test "a call that's skipped by its name fixes its map, since another might not skip it"
     with scenarios {
   with_maps(() => {

@@ -1,7 +1,8 @@
 // Whole sessions, which cross several topics and check each answer in full.
 
 import server/scenarios { CommandResult, run_command, write_file }
-import ./dumps { in_library, overrun, release_dump }
+import ../modules { Module }
+import ./dumps { dump_in, in_library, module_at, overrun, release_dump }
 import ./tool { expect_refused, forgotten, signature_line, warning, with_empty_disk }
 
 test "a week of slips, moves and late dumps" with scenarios {
@@ -381,5 +382,121 @@ test "a week of odd names, a mistyped helper and overwritten stacks" with scenar
       """
 
     expect run_command("add smashed --top 0") == CommandResult { stdout: smashed }
+  })
+}
+
+// Returns app, libabort and libassert, in one of two orders in memory.
+fn three_modules(is_app_last: Bool) -> List<Module> {
+  bases: [u32; 3] = if is_app_last {
+    [0x5000_0000, 0x1100_0000, 0x2200_0000]
+  } else {
+    [0x1000_0000, 0x2000_0000, 0x3000_0000]
+  }
+
+  names = ["app", "libabort", "libassert"]
+  List.filled_by(3, i => module_at(names[i], bases[i], 0x1_0000))
+}
+
+test "a release's overflows, aborts and near misses are sorted, and its map is then final"
+    with scenarios {
+  with_empty_disk(() => {
+    write_file("stale.map", "module app 0x10000\n0x0 main\n0x100 parse\n")
+    write_file(
+      "v1.map",
+      "module app 0x10000\n0x0 main\n0x100 run\n0x200 parse\n0x300 value\n0x400 array\n0x500 check\n"
+        + "0x600 draw\n0x700 fill\n0x1000 blit\n0x1100 layout\n0x1200 paint\n0x1300 resize\n"
+        + "module libabort 0x10000\n0x40 die\n",
+    )
+    expect_refused(
+      "symbols stale.map v1.map",
+      "can't take a map for app 0x10000: it already has a map with other functions",
+    )
+    expect run_command("symbols v1.map")
+      == CommandResult { stdout: "app 0x10000  12 functions\nlibabort 0x10000  1 function\n" }
+
+    (low, high) = (three_modules(false), three_modules(true))
+    (die, assert) = (in_library + 0x40, 2 * in_library + 0x40)
+    overflow: List<u32> = [0x400, 0x300, 0x400, 0x300, 0x200, 0]
+    abort = dump_in(low, [die, assert, 0x500, 0x100, 0], 11, :abort)
+    bad_write = dump_in(low, [0x1000, 0x700, 0x600, 0x1200, 0x100, 0], 2, :bad_write)
+    write_file("d/1.dmp", dump_in(low, overflow, 17, :stack_overflow))
+    write_file("d/2.dmp", dump_in(high, [0x300] + overflow, 12, :stack_overflow))
+    write_file("d/3.dmp", abort)
+    write_file("d/4.dmp", dump_in(high, [die, 0x500, 0x100, 0], 533, :abort))
+    write_file("d/5.dmp", abort)
+    write_file("d/6.dmp", bad_write)
+    write_file("d/cut.dmp", bad_write[..bad_write.size - 1])
+    first = """
+      5 dumps in 3 groups, 3 new
+
+      1. G1  2 dumps (40.0%)  NEW
+         typical: d/1.dmp (stack overflow)
+         stack:   app:array < app:value < app:parse < app:main
+
+      2. G2  2 dumps (40.0%)  NEW
+         typical: d/3.dmp (abort)
+         stack:   app:check < app:run < app:main
+
+      3. G3  1 dump (20.0%)  NEW
+         typical: d/6.dmp (bad write)
+         stack:   app:blit < app:fill < app:draw < app:paint < app:run < ...
+
+      """
+
+    expect run_command("add d") == CommandResult {
+      exit_code: 1,
+      stdout: first,
+      stderr: "dumpsort: skipped d/cut.dmp: the dump is damaged or cut short: its checksum is wrong\n",
+    }
+
+    write_file("e/1.dmp", dump_in(low, [0x1000, 0x1100, 0x600, 0x1200, 0x100, 0], 1, :bad_write))
+    write_file("e/2.dmp", dump_in(high, [0x1000, 0x1100, 0x600, 0x1200, 0x100, 0], 8, :bad_write))
+    write_file("e/3.dmp", dump_in(low, [0x1000, 0x1100, 0x600, 0x1300, 0x100, 0], 4, :bad_write))
+    second = """
+      8 dumps in 4 groups, 1 new
+
+      1. G3  3 dumps (37.5%)
+         typical: e/1.dmp (bad write)
+         stack:   app:blit < app:layout < app:draw < app:paint < app:run < ...
+
+      4. G4  1 dump (12.5%)  NEW
+         typical: e/3.dmp (bad write)
+         stack:   app:blit < app:layout < app:draw < app:resize < app:run < ...
+
+      """
+
+    expect run_command("add e --top 1") == CommandResult { stdout: second }
+
+    wild = dump_in(low, [0x2_0000, 0x700, 0x600, 0x100, 0], 17, :bad_instruction)
+    write_file("broken.dmp", overrun(wild, 3, [0x4141_4141]))
+    shown = """
+      fault:     bad instruction at an address in no module
+      group:     not in the catalog
+      signature: app:fill < app:draw
+      modules:
+        0x10000000-0x10010000  app
+        0x20000000-0x20010000  libabort
+        0x30000000-0x30010000  libassert
+      calls:
+        0x10020000  an address in no module
+        0x10000700  app:fill
+        0x10000600  app:draw
+        (the rest of the stack is broken)
+
+      """
+
+    expect run_command("show broken.dmp") == CommandResult { stdout: shown }
+    expect_refused(
+      "add e --helper app:blit",
+      "a catalog keeps the helpers that it was started with: none",
+    )
+
+    write_file("abort.map", "module libabort 0x10000\n0x40 quit\n0x100 trap\n")
+    expect_refused(
+      "symbols --replace abort.map stale.map",
+      "can't take a map for app 0x10000: its dumps have been sorted with the map that it has",
+    )
+    expect run_command("symbols --replace abort.map")
+      == CommandResult { stdout: "app 0x10000  12 functions\nlibabort 0x10000  2 functions\n" }
   })
 }
