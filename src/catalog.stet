@@ -1,8 +1,9 @@
 // Remembers every dump that has been sorted, and the group that it's in.
 //
-// A group is measured from its founder, the signature that started it, and a signature's group is
-// decided once, when it's first seen. Nothing is ever decided again, so the groups only grow. Only
-// a dump's path and its mark can change, as its file is moved or replaced.
+// This file has what's saved, the rules that every change keeps, and `add`. Each of the other jobs
+// has a part in catalog/.
+
+part catalog/groups, catalog/paths
 
 import bytes { Bytes }
 import ./distance { between, max_similar }
@@ -108,65 +109,6 @@ spec fn may_take_map(sorted: Catalog, build: Build) -> Bool {
 
 spec fn is_same_dump(before: Member, after: Member) -> Bool {
   after == Member { ..before, path: after.path, is_replaced: after.is_replaced }
-}
-
-// Each new signature is well placed, and each one that was still is. That isn't a claim on the
-// type, which would be tested on every pair whenever a catalog was read.
-spec fn places_well(before: Catalog, after: Catalog) -> Bool {
-  every position in 0..after.stacks.size {
-    if position >= before.stacks.size or is_well_placed(before.founders, before.stacks, position) {
-      is_well_placed(after.founders, after.stacks, position)
-    }
-  }
-}
-
-// Of the groups that were there when it came, the signature at this position joined the closest
-// similar one, and the oldest if there was a tie. It founded a group only if none was similar.
-spec fn is_well_placed(founders: [Signature], stacks: Map<Signature, Size>, position: Int) -> Bool {
-  require 0 <= position < stacks.size
-
-  (signature, group) = (stacks.key_at(position), stacks.value_at(position))
-  founder = founders.get(group) else return false
-  if founder == signature {
-    return every other in founders {
-      if came_before(stacks, other, position) { between(signature, other) > max_similar }
-    }
-  }
-
-  least = between(signature, founder)
-  came_before(stacks, founder, position)
-    and least <= max_similar
-    and every other_group, other in founders {
-      if came_before(stacks, other, position) {
-        least < between(signature, other)
-          or (least == between(signature, other) and group <= other_group)
-      }
-    }
-}
-
-spec fn came_before(stacks: Map<Signature, Size>, signature: Signature, position: Int) -> Bool {
-  stacks.position(signature) is some(at) and at < position
-}
-
-spec fn arrived_at(arrivals: [Arrival], digest: Digest, path: Str) -> Bool {
-  any arrival in arrivals { arrival.digest == digest and arrival.path == path }
-}
-
-// A dump that arrived keeps its path if it was there, and otherwise takes the first that it was at.
-spec fn found_path(arrivals: [Arrival], digest: Digest, listed: Str) -> Str? {
-  if arrived_at(arrivals, digest, listed) { return listed }
-  arrivals[try arrivals.find_where(arrival => arrival.digest == digest)].path
-}
-
-// A dump that didn't arrive keeps its path and any mark, and is marked if another was at that path.
-spec fn follows(arrivals: [Arrival], digest: Digest, before: Member, after: Member) -> Bool {
-  if found_path(arrivals, digest, before.path) is some(path) {
-    after.path == path and not after.is_replaced
-  } else {
-    after.path == before.path
-      and after.is_replaced
-        == (before.is_replaced or arrivals.any(arrival => arrival.path == before.path))
-  }
 }
 
 pub fn Catalog.new(take helpers: List<Helper>) -> Catalog { Catalog { helpers } }
@@ -450,101 +392,4 @@ fn Catalog.record_builds(edit self, arrivals: [Arrival]) {
 fn Catalog.are_all_in(self, arrivals: [Arrival]) -> Bool {
   arrived = Set.of(arrivals.map(arrival => arrival.digest))
   @members.all((digest, _) => arrived.has(digest))
-}
-
-// Moves each known dump to where it was found, or marks it if only another was found in its place.
-fn Catalog.follow_files(edit self, arrivals: [Arrival]) {
-  claim identical(self, Catalog { ..old self, members: @members })
-  claim @members.size == old @members.size
-  claim every digest, _ in @members { (old @members).has(digest) }
-  claim every digest, member in old @members { follows(arrivals, digest, member, @members[digest]) }
-  claim every arrival in arrivals {
-    if @members.get(arrival.digest) is some(member) {
-      arrived_at(arrivals, arrival.digest, member.path) and not member.is_replaced
-    }
-  } by {
-    if (old @members).get(arrival.digest) is some(was) {
-      prove found_path(arrivals, arrival.digest, was.path) is some(path)
-        and arrived_at(arrivals, arrival.digest, path)
-      prove follows(arrivals, arrival.digest, was, @members[arrival.digest])
-    }
-  }
-
-  var found_at = Map<Digest, Str>(), occupied = Set<Str>()
-  for at, arrival in arrivals {
-    spec done = arrivals[..at]
-
-    invariant every path: Text { occupied.has(path) == done.any(other => other.path == path) }
-    invariant every digest, member in @members {
-      found_at.get(digest) == found_path(done, digest, member.path)
-    }
-
-    occupied.add(arrival.path)
-    known = @members.get(arrival.digest) else continue
-    if arrival.path == known.path or not found_at.has(arrival.digest) {
-      found_at[arrival.digest] = arrival.path
-    }
-  }
-
-  for digest, edit member in @members {
-    if found_at.get(digest) is some(path) {
-      member.path = path
-      member.is_replaced = false
-    } else if occupied.has(member.path) {
-      member.is_replaced = true
-    }
-  }
-}
-
-// Returns the signatures of the dumps that aren't in the catalog yet. Ties go by the signatures
-// themselves, so that the groups don't depend on the names or the order of the files.
-fn Catalog.commonest_first(self, arrivals: [Arrival]) -> List<Signature> {
-  claim every signature in result {
-    any arrival in arrivals { arrival.signature == signature }
-  }
-
-  claim if every arrival in arrivals { @members.has(arrival.digest) } { result.is_empty() }
-
-  var seen = Set<Digest>(), counts = Map<Signature, Int>()
-  for arrival in arrivals {
-    if @members.has(arrival.digest) or seen.has(arrival.digest) { continue }
-    seen.add(arrival.digest)
-    counts.increment(arrival.signature)
-  }
-
-  var counted = counts.into_list()
-  counted.sort_with((a, b) => a.1 > b.1 or (a.1 == b.1 and @symbols.is_before(a.0, b.0)))
-  counted.map(((signature, _)) => signature)
-}
-
-// Gives a signature a group unless it has one, and returns its position in `stacks`.
-fn Catalog.place(edit self, signature: Signature, edit founder_index: Index) -> Size {
-  require founder_index.size() == @founders.size
-  proved require founder_index.added == @founders
-  claim founder_index.size() == @founders.size
-  claim founder_index.added == @founders
-  claim result < @stacks.size and @stacks.key_at(result) == signature
-  claim identical(@members, old @members)
-
-  if @stacks.position(signature) is some(known) { return known }
-
-  group = founder_index.nearest(signature) else @founders.size
-  if group == @founders.size {
-    @founders.push(signature)
-    founder_index.add(signature)
-  }
-
-  @stacks[signature] = group
-  @stacks.size - 1
-}
-
-proof fn is_like_its_founder(founders: [Signature], stacks: Map<Signature, Size>, position: Int) {
-  require 0 <= position < stacks.size, is_well_placed(founders, stacks, position)
-  claim between(stacks.key_at(position), founders[stacks.value_at(position)]) <= max_similar
-  claim stacks.key_at(position).first() == founders[stacks.value_at(position)].first()
-
-  spec signature = stacks.key_at(position)
-  spec founder = founders[stacks.value_at(position)]
-  distance.same_stack_is_nearest(signature)
-  if signature.first() != founder.first() { distance.other_faults_are_far(signature, founder) }
 }
