@@ -3,7 +3,7 @@
 // This file has what's saved, the rules that every change keeps, and `add`. Each of the other jobs
 // has a part in catalog/.
 
-part catalog/groups, catalog/paths
+part catalog/builds, catalog/groups, catalog/helpers, catalog/maps, catalog/paths
 
 import bytes { Bytes }
 import ./distance { between, max_similar }
@@ -78,35 +78,6 @@ spec fn keeps(before: Catalog, after: Catalog) -> Bool {
     }
 }
 
-// A build's map changes, or it gains one, only if that can't have changed how a dump was sorted. A
-// used map stays used, and an unnamed build stays unnamed.
-spec fn keeps_names(before: Catalog, after: Catalog) -> Bool {
-  symbols.extends(before.symbols, after.symbols)
-    and (every build in before.unnamed { after.unnamed.has(build) })
-    and (every build, _ in before.symbols.maps {
-      before.is_map_used.get(build) != true or after.is_map_used.get(build) == true
-    })
-    and (before.members.is_empty() or after.knows_builds == before.knows_builds)
-    and every build, _ in after.symbols.maps {
-      symbols.keeps_map(before.symbols, after.symbols, build) or may_take_map(before, build)
-    }
-}
-
-// A map that the build has must be known to have played no part in sorting. If it has none, it
-// can't be unnamed, its module can't have a helper that's given by offset, and the dumps' builds
-// have to be known.
-spec fn may_take_map(sorted: Catalog, build: Build) -> Bool {
-  if sorted.symbols.maps.has(build) {
-    sorted.members.is_empty()
-      or sorted.is_map_used.get(build) == false
-      or signature.skips_module(build.module, sorted.helpers)
-  } else {
-    not sorted.unnamed.has(build)
-      and (sorted.members.is_empty() or sorted.knows_builds)
-      and every helper in sorted.helpers { helper.module != build.module or helper.offset is none }
-  }
-}
-
 spec fn is_same_dump(before: Member, after: Member) -> Bool {
   after == Member { ..before, path: after.path, is_replaced: after.is_replaced }
 }
@@ -115,154 +86,6 @@ pub fn Catalog.new(take helpers: List<Helper>) -> Catalog { Catalog { helpers } 
 
 pub fn Catalog.group_of(self, digest: Digest) -> Size? {
   @stacks.value_at((try @members.get(digest)).stack)
-}
-
-pub type BadHelper = not_in_a_map(Helper) | offset_in_mapped_module(Helper)
-
-// Once there's a dump, the helpers are fixed. With others, the same crash could land in a second
-// group.
-pub fn Catalog.offer_helpers(edit self, asked: [Helper]) fails BadHelper {
-  claim if succeeds {
-    every helper in asked {
-      helper.offset is none or not @symbols.has_module(helper.module)
-    }
-  }
-
-  for helper in asked {
-    if helper.name is some(name) and not @symbols.has_function(helper.module, name) {
-      fail :not_in_a_map(helper)
-    }
-
-    if helper.offset is not none and @symbols.has_module(helper.module) {
-      fail :offset_in_mapped_module(helper)
-    }
-  }
-
-  if @members.is_empty() and not asked.is_empty() { @helpers = asked }
-}
-
-pub table Unmappable | message: Str {
-  other_functions    | "it already has a map with other functions"
-  unknown_builds     | "the catalog holds dumps from before it recorded their builds"
-  unnamed            | "its dumps have been sorted without a map"
-  offset_helper      | "its module has a helper that's given by offset"
-  given_twice        | "it's given twice, with other functions"
-  used               | "its dumps have been sorted with the map that it has"
-  maybe_used         | maybe_used_advice
-}
-
-const maybe_used_advice = "its map may be in use. To find out, add only the dumps that the catalog "
-  + "already holds, all in one `add`. A new dump may make the map final. If one that it holds is "
-  + "gone, it takes a new catalog"
-
-// Giving a map again can't make one that may be in use pass for unused.
-spec fn keeps_uses(before: Catalog, after: Catalog) -> Bool {
-  every build, _ in before.symbols.maps {
-    after.is_map_used.get(build) == before.is_map_used.get(build)
-  }
-}
-
-pub fn Catalog.add_map(edit self, map: BuildMap) fails Unmappable {
-  claim identical(self, Catalog { ..old self, symbols: @symbols, is_map_used: @is_map_used })
-  claim keeps_uses(old self, self)
-  claim if succeeds { @symbols.maps.has(map.build) }
-  claim every build, _ in (old @symbols).maps { symbols.keeps_map(old @symbols, @symbols, build) }
-
-  if @symbols.maps.has(map.build) {
-    if @symbols.has_map(map) { return }
-    fail :other_functions
-  }
-
-  @check_new_map(map.build)
-  @symbols.put(map)
-  @is_map_used[map.build] = false
-}
-
-// Refuses to give the build a new map if its dumps were sorted with other names, or with none. The
-// same crash could then land in a second group.
-fn Catalog.check_new_map(self, build: Build) fails Unmappable {
-  claim succeeds == may_take_map(self, build)
-
-  if @symbols.maps.has(build) {
-    if @members.is_empty() or signature.skips_module(build.module, @helpers) { return }
-    is_used = @is_map_used.get(build) else fail :maybe_used
-    if is_used { fail :used }
-    return
-  }
-
-  if not @members.is_empty() and not @knows_builds { fail :unknown_builds }
-  if @unnamed.has(build) { fail :unnamed }
-  if @helpers.any(helper => helper.module == build.module and helper.offset is not none) {
-    fail :offset_helper
-  }
-}
-
-pub type BadReplacement = unmappable(Build, Unmappable) | loses_helper(Helper)
-
-// Gives each build its map, in place of any that it has.
-pub fn Catalog.replace_maps(edit self, maps: [BuildMap]) fails BadReplacement {
-  claim if fails { identical(self, old self) }
-  claim identical(self, Catalog { ..old self, symbols: @symbols, is_map_used: @is_map_used })
-  claim keeps_uses(old self, self)
-  claim every build: Build {
-    maps.any(map => map.build == build) or symbols.keeps_map(old @symbols, @symbols, build)
-  }
-
-  claim if succeeds {
-    every helper in @helpers {
-      if helper.name is some(name) { @symbols.has_function(helper.module, name) }
-    }
-  }
-
-  var corrected = copy @symbols, given = Set<Build>(), changed = List<Build>()
-  for map in maps {
-    invariant symbols.extends(@symbols, corrected)
-    invariant every build: Build {
-      changed.has(build) or symbols.keeps_map(@symbols, corrected, build)
-    }
-
-    is_first = given.add(map.build)
-    if corrected.has_map(map) { continue }
-    if not is_first { fail :unmappable(map.build, :given_twice) }
-    corrected.put(map)
-    changed.push(map.build)
-  }
-
-  // This waits for all of the maps, since a helper may move from one build to another.
-  for helper in @helpers {
-    if helper.name is some(name) and not corrected.has_function(helper.module, name) {
-      fail :loses_helper(helper)
-    }
-  }
-
-  for at, build in changed {
-    invariant every done in changed[..at] { may_take_map(self, done) }
-
-    @check_new_map(build) catch problem { fail :unmappable(build, problem) }
-  }
-
-  for build in changed {
-    if not @symbols.maps.has(build) { @is_map_used[build] = false }
-  }
-
-  @symbols = corrected
-}
-
-// Returns each build that the dumps would make unnamed though its module has a map, with the path
-// of the first dump that would.
-pub fn Catalog.forgotten_maps(self, arrivals: [Arrival]) -> Map<Build, Text> {
-  var forgotten = Map<Build, Text>(), seen = Set<Build>()
-  for arrival in arrivals {
-    for build in arrival.builds {
-      if @unnamed.has(build) or seen.has(build) { continue }
-      seen.add(build)
-      if not @symbols.maps.has(build) and @symbols.has_module(build.module) {
-        forgotten[build] = arrival.path
-      }
-    }
-  }
-
-  forgotten
 }
 
 // Sorts the dumps that aren't in the catalog yet, and brings the paths of the rest up to date.
@@ -346,50 +169,4 @@ pub fn Catalog.add(edit self, arrivals: [Arrival]) {
     stack = @place(arrival.signature, edit index)
     @members[arrival.digest] = Member { path: arrival.path, fault: arrival.fault, stack }
   }
-}
-
-spec fn is_recorded(sorted: Catalog, build: Build) -> Bool {
-  if sorted.symbols.maps.has(build) {
-    sorted.is_map_used.get(build) == true
-  } else {
-    sorted.unnamed.has(build)
-  }
-}
-
-// A map is only found to be unused by reading every dump.
-spec fn is_sure_of_unused(before: Catalog, after: Catalog, arrivals: [Arrival]) -> Bool {
-  every build: Build {
-    if after.is_map_used.get(build) == false and before.is_map_used.get(build) != false {
-      every digest, _ in before.members {
-        any arrival in arrivals { arrival.digest == digest }
-      }
-    }
-  }
-}
-
-fn Catalog.record_builds(edit self, arrivals: [Arrival]) {
-  claim identical(self, Catalog { ..old self, unnamed: @unnamed, is_map_used: @is_map_used })
-  claim every arrival in arrivals {
-    every build in arrival.builds { is_recorded(self, build) }
-  }
-
-  claim is_sure_of_unused(old self, self, arrivals)
-
-  if @symbols.maps.any((build, _) => not @is_map_used.has(build)) and @are_all_in(arrivals) {
-    for build, _ in @symbols.maps {
-      if not @is_map_used.has(build) { @is_map_used[build] = false }
-    }
-  }
-
-  for arrival in arrivals {
-    for build in arrival.builds {
-      if @symbols.maps.has(build) { @is_map_used[build] = true } else { @unnamed.add(build) }
-    }
-  }
-}
-
-// Returns true if each of the catalog's dumps has arrived again.
-fn Catalog.are_all_in(self, arrivals: [Arrival]) -> Bool {
-  arrived = Set.of(arrivals.map(arrival => arrival.digest))
-  @members.all((digest, _) => arrived.has(digest))
 }

@@ -1,0 +1,27 @@
+// The rules for a catalog's helpers.
+
+part of catalog
+
+pub type BadHelper = not_in_a_map(Helper) | offset_in_mapped_module(Helper)
+
+// Once there's a dump, the helpers are fixed. With others, the same crash could land in a second
+// group.
+pub fn Catalog.offer_helpers(edit self, asked: [Helper]) fails BadHelper {
+  claim if succeeds {
+    every helper in asked {
+      helper.offset is none or not @symbols.has_module(helper.module)
+    }
+  }
+
+  for helper in asked {
+    if helper.name is some(name) and not @symbols.has_function(helper.module, name) {
+      fail :not_in_a_map(helper)
+    }
+
+    if helper.offset is not none and @symbols.has_module(helper.module) {
+      fail :offset_in_mapped_module(helper)
+    }
+  }
+
+  if @members.is_empty() and not asked.is_empty() { @helpers = asked }
+}
