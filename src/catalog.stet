@@ -26,15 +26,18 @@ pub data Arrival {
   builds: List<Build> = [],
 }
 
-// `stack` is the position of the dump's signature in the catalog's `stacks`. A dump is replaced
-// once another has been found at its path, and until it's found again itself.
-pub data Member { path: Text, fault: Fault, stack: Size, is_replaced: Bool = false }
+// `signature_position` is where the dump's signature is in the catalog's `signatures`. A dump is
+// replaced once another has been found at its path, and until it's found again itself.
+pub data Member { path: Text, fault: Fault, signature_position: Size, is_replaced: Bool = false }
+
+// Catalogs have been saved with this field's first name.
+pub Member is Bytes { signature_position as "stack" }
 
 // A group is known by its position in `founders`.
 pub type Catalog {
   pub readonly helpers: List<Helper>,
   pub readonly founders: List<Signature> = [],
-  pub readonly stacks: Map<Signature, Size> = Map(),  // The group of each signature.
+  pub readonly signatures: Map<Signature, Size> = Map(),  // The group of each signature.
   pub readonly members: Map<Digest, Member> = Map(),
   pub readonly first_new_group: Size = 0,
   pub readonly symbols: Symbols = Symbols {},
@@ -49,15 +52,18 @@ pub type Catalog {
 }
   // Each member has one signature, and each signature has one group, which exists. A founder is in
   // the group that it started.
-  claim every _, member in @members { member.stack < @stacks.size }
-  claim every _, group in @stacks { group < @founders.size }
-  claim every group, founder in @founders { @stacks.get(founder) == group }
+  claim every _, member in @members { member.signature_position < @signatures.size }
+  claim every _, group in @signatures { group < @founders.size }
+  claim every group, founder in @founders { @signatures.get(founder) == group }
   claim @first_new_group <= @founders.size
   claim every method { keeps(old self, self) }
   claim every method { places_well(old self, self) }
   claim every method { keeps_names(old self, self) }
 
-pub Catalog is Bytes { is_saved = true }
+pub Catalog is Bytes {
+  is_saved = true
+  signatures as "stacks"  // Catalogs have been saved with this field's first name.
+}
 
 // Every group still has its number and its founder. Every dump is still in the same group and at
 // the same place in the list, and only its path and its mark may differ. The helpers are the same,
@@ -66,10 +72,10 @@ spec fn keeps(before: Catalog, after: Catalog) -> Bool {
   (before.members.is_empty() or after.helpers == before.helpers)
     and after.founders.size >= before.founders.size
     and after.founders[..before.founders.size] == before.founders
-    and after.stacks.size >= before.stacks.size
-    and every i in 0..before.stacks.size {
-      after.stacks.key_at(i) == before.stacks.key_at(i)
-        and after.stacks.value_at(i) == before.stacks.value_at(i)
+    and after.signatures.size >= before.signatures.size
+    and every i in 0..before.signatures.size {
+      after.signatures.key_at(i) == before.signatures.key_at(i)
+        and after.signatures.value_at(i) == before.signatures.value_at(i)
     }
     and after.members.size >= before.members.size
     and every i in 0..before.members.size {
@@ -85,7 +91,7 @@ spec fn is_same_dump(before: Member, after: Member) -> Bool {
 pub fn Catalog.new(take helpers: List<Helper>) -> Catalog { Catalog { helpers } }
 
 pub fn Catalog.group_of(self, digest: Digest) -> Size? {
-  @stacks.value_at((try @members.get(digest)).stack)
+  @signatures.value_at((try @members.get(digest)).signature_position)
 }
 
 // Sorts the dumps that aren't in the catalog yet, and brings the paths of the rest up to date.
@@ -117,23 +123,24 @@ pub fn Catalog.add(edit self, arrivals: [Arrival]) {
   }
 
   // A signature is never put with a founder that's unlike it, or that crashed in another function.
-  claim every position in old @stacks.size..@stacks.size {
-    spec founder = @founders[@stacks.value_at(position)]
-    between(@stacks.key_at(position), founder) <= max_similar
-      and @stacks.key_at(position).first() == founder.first()
+  claim every position in old @signatures.size..@signatures.size {
+    spec founder = @founders[@signatures.value_at(position)]
+    between(@signatures.key_at(position), founder) <= max_similar
+      and @signatures.key_at(position).first() == founder.first()
   } by {
-    is_like_its_founder(@founders, @stacks, position)
+    is_like_its_founder(@founders, @signatures, position)
   }
 
   // Nothing else is added, and a dump is filed under its own signature.
   claim every digest, member in @members {
     (old @members).has(digest) or any arrival in arrivals {
-      arrival.digest == digest and arrival.signature == @stacks.key_at(member.stack)
+      arrival.digest == digest
+        and arrival.signature == @signatures.key_at(member.signature_position)
     }
   }
 
-  claim every position in old @stacks.size..@stacks.size {
-    any arrival in arrivals { arrival.signature == @stacks.key_at(position) }
+  claim every position in old @signatures.size..@signatures.size {
+    any arrival in arrivals { arrival.signature == @signatures.key_at(position) }
   }
 
   if @members.is_empty() { @knows_builds = true }
@@ -166,7 +173,11 @@ pub fn Catalog.add(edit self, arrivals: [Arrival]) {
     }
 
     if @members.has(arrival.digest) { continue }
-    stack = @place(arrival.signature, edit index)
-    @members[arrival.digest] = Member { path: arrival.path, fault: arrival.fault, stack }
+    signature_position = @place(arrival.signature, edit index)
+    @members[arrival.digest] = Member {
+      path: arrival.path,
+      fault: arrival.fault,
+      signature_position,
+    }
   }
 }

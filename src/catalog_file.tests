@@ -16,7 +16,7 @@ test "a catalog reads back as it was written, in the same order" (stacks: List<L
   sorted = catalog_of(stacks.map(stack => copy stack[..]))
   read_back = decode(encode(sorted))
   expect read_back == sorted
-  expect read_back.stacks.keys() == sorted.stacks.keys()
+  expect read_back.signatures.keys() == sorted.signatures.keys()
   expect read_back.members.keys() == sorted.members.keys()
 }
 
@@ -63,7 +63,8 @@ test "a catalog from the first release still has its groups" {
   expect sorted.helpers == [Helper { module: module_name("mylog"), offset: none }]
   expect sorted.founders.size == 2 and sorted.first_new_group == 2
   expect not sorted.members.any((_, member) => member.is_replaced)
-  expect sorted.members.values().map(member => (member.path, sorted.stacks.value_at(member.stack)))
+  expect sorted.members.values()
+      .map(member => (member.path, sorted.signatures.value_at(member.signature_position)))
     == [
       ("a/1-000000.dmp", 1),
       ("a/1-000001.dmp", 0),

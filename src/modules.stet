@@ -33,6 +33,9 @@ pub ModuleName is Shown {
 pub data Frame { module: ModuleName, is_named: Bool = false, number: u32 }
 
 pub Frame is Ordered
+
+// Before there were maps, `number` was always an offset, and was called that. A field is saved by
+// its name, so those catalogs wouldn't open under another.
 pub Frame is Bytes { number as "offset" }
 
 // One release of a module, as far as a dump can tell them apart.

@@ -29,7 +29,11 @@ pub GroupName is Shown, FromText {
 data Summary { group: Size, dumps: Int, typical: Member }
 
 spec fn group_of(sorted: Catalog, member: Member) -> Int {
-  if member.stack < sorted.stacks.size { sorted.stacks.value_at(member.stack) } else { -1 }
+  if member.signature_position < sorted.signatures.size {
+    sorted.signatures.value_at(member.signature_position)
+  } else {
+    -1
+  }
 }
 
 spec fn count_in(sorted: Catalog, members: [Member], group: Int) -> Int {
@@ -73,15 +77,18 @@ fn ranked(sorted: Catalog) -> List<Summary> {
     }
   }
 
-  var stack_counts = List.filled(sorted.stacks.size, 0)
-  for _, member in sorted.members { stack_counts[member.stack] += 1 }
+  var signature_counts = List.filled(sorted.signatures.size, 0)
+  for _, member in sorted.members { signature_counts[member.signature_position] += 1 }
 
   var by_group = Map<Size, Summary>()
   for _, member in sorted.members {
     spec done = sorted.members.values()[..sorted.members.size - _rest.size()]
 
     invariant by_group.values().sum(summary => summary.dumps) == done.size
-    invariant every earlier in done { by_group.has(sorted.stacks.value_at(earlier.stack)) }
+    invariant every earlier in done {
+      by_group.has(sorted.signatures.value_at(earlier.signature_position))
+    }
+
     invariant every key, summary in by_group {
       summary.group == key
         and summary.dumps == count_in(sorted, done, key)
@@ -89,14 +96,15 @@ fn ranked(sorted: Catalog) -> List<Summary> {
     }
 
     invariant every earlier in done {
-      earlier.is_replaced or not by_group[sorted.stacks.value_at(earlier.stack)].typical.is_replaced
+      earlier.is_replaced
+        or not by_group[sorted.signatures.value_at(earlier.signature_position)].typical.is_replaced
     }
 
-    group = sorted.stacks.value_at(member.stack)
+    group = sorted.signatures.value_at(member.signature_position)
     edit summary =
       by_group.get_or_insert_by(group, () => Summary { group, dumps: 0, typical: member })
     summary.dumps += 1
-    if typicality(member, stack_counts) > typicality(summary.typical, stack_counts) {
+    if typicality(member, signature_counts) > typicality(summary.typical, signature_counts) {
       summary.typical = member
     }
   }
@@ -106,8 +114,8 @@ fn ranked(sorted: Catalog) -> List<Summary> {
   summaries
 }
 
-fn typicality(member: Member, stack_counts: [Int]) -> (Bool, Int) {
-  (not member.is_replaced, stack_counts[member.stack])
+fn typicality(member: Member, signature_counts: [Int]) -> (Bool, Int) {
+  (not member.is_replaced, signature_counts[member.signature_position])
 }
 
 // With a `top`, only that many of the largest groups are listed, along with every new one. With
@@ -132,7 +140,7 @@ pub fn ranking(sorted: Catalog, top: Size?, since: GroupName? = none) -> Text {
 
     typical = summary.typical
     out.add("   typical: {listed_path(typical)} ({typical.fault.description})\n")
-    stack = sorted.stacks.key_at(typical.stack)
+    stack = sorted.signatures.key_at(typical.signature_position)
     out.add("   stack:   {stack_line(stack, frames_shown, sorted.symbols)}\n")
   }
 
@@ -150,7 +158,9 @@ pub fn members(sorted: Catalog, name: GroupName) -> Text {
 
   var out = ""
   for _, member in sorted.members {
-    if sorted.stacks.value_at(member.stack) == name.group { out.add("{listed_path(member)}\n") }
+    if sorted.signatures.value_at(member.signature_position) == name.group {
+      out.add("{listed_path(member)}\n")
+    }
   }
 
   out

@@ -54,7 +54,7 @@ fn is_helper(frame: Frame, helpers: [Helper], known: Symbols) -> Bool {
 
 fn Helper.covers(self, frame: Frame, known: Symbols) -> Bool {
   if @module != frame.module { return false }
-  if @name is some(name) { return known.is_called(frame, name) }
+  if @name is some(name) { return known.has_name(frame, name) }
   @offset is none or (not frame.is_named and @offset == frame.number)
 }
 

@@ -77,7 +77,8 @@ pub fn Symbols.frame_at(self, location: Location) -> Frame {
   Frame { module, number: location.offset }
 }
 
-pub fn Symbols.is_called(self, frame: Frame, name: Str) -> Bool {
+// Returns true if the frame is a function with this name.
+pub fn Symbols.has_name(self, frame: Frame, name: Str) -> Bool {
   frame.is_named and @numbers.get(name) == frame.number
 }
 

@@ -8,39 +8,44 @@ part of catalog
 // Each new signature is well placed, and each one that was still is. That isn't a claim on the
 // type, which would be tested on every pair whenever a catalog was read.
 spec fn places_well(before: Catalog, after: Catalog) -> Bool {
-  every position in 0..after.stacks.size {
-    if position >= before.stacks.size or is_well_placed(before.founders, before.stacks, position) {
-      is_well_placed(after.founders, after.stacks, position)
+  every position in 0..after.signatures.size {
+    if position >= before.signatures.size
+        or is_well_placed(before.founders, before.signatures, position) {
+      is_well_placed(after.founders, after.signatures, position)
     }
   }
 }
 
 // Of the groups that were there when it came, the signature at this position joined the closest
 // similar one, and the oldest if there was a tie. It founded a group only if none was similar.
-spec fn is_well_placed(founders: [Signature], stacks: Map<Signature, Size>, position: Int) -> Bool {
-  require 0 <= position < stacks.size
+spec fn is_well_placed(
+  founders: [Signature],
+  signatures: Map<Signature, Size>,
+  position: Int,
+) -> Bool {
+  require 0 <= position < signatures.size
 
-  (signature, group) = (stacks.key_at(position), stacks.value_at(position))
+  (signature, group) = (signatures.key_at(position), signatures.value_at(position))
   founder = founders.get(group) else return false
   if founder == signature {
     return every other in founders {
-      if came_before(stacks, other, position) { between(signature, other) > max_similar }
+      if came_before(signatures, other, position) { between(signature, other) > max_similar }
     }
   }
 
   least = between(signature, founder)
-  came_before(stacks, founder, position)
+  came_before(signatures, founder, position)
     and least <= max_similar
     and every other_group, other in founders {
-      if came_before(stacks, other, position) {
+      if came_before(signatures, other, position) {
         least < between(signature, other)
           or (least == between(signature, other) and group <= other_group)
       }
     }
 }
 
-spec fn came_before(stacks: Map<Signature, Size>, signature: Signature, position: Int) -> Bool {
-  stacks.position(signature) is some(at) and at < position
+spec fn came_before(signatures: Map<Signature, Size>, signature: Signature, position: Int) -> Bool {
+  signatures.position(signature) is some(at) and at < position
 }
 
 // Returns the signatures of the dumps that aren't in the catalog yet. Ties go by the signatures
@@ -64,16 +69,16 @@ fn Catalog.commonest_first(self, arrivals: [Arrival]) -> List<Signature> {
   counted.map(((signature, _)) => signature)
 }
 
-// Gives a signature a group unless it has one, and returns its position in `stacks`.
+// Gives a signature a group unless it has one, and returns its position in `signatures`.
 fn Catalog.place(edit self, signature: Signature, edit founder_index: Index) -> Size {
   require founder_index.size() == @founders.size
   proved require founder_index.added == @founders
   claim founder_index.size() == @founders.size
   claim founder_index.added == @founders
-  claim result < @stacks.size and @stacks.key_at(result) == signature
+  claim result < @signatures.size and @signatures.key_at(result) == signature
   claim identical(@members, old @members)
 
-  if @stacks.position(signature) is some(known) { return known }
+  if @signatures.position(signature) is some(known) { return known }
 
   group = founder_index.nearest(signature) else @founders.size
   if group == @founders.size {
@@ -81,17 +86,21 @@ fn Catalog.place(edit self, signature: Signature, edit founder_index: Index) -> 
     founder_index.add(signature)
   }
 
-  @stacks[signature] = group
-  @stacks.size - 1
+  @signatures[signature] = group
+  @signatures.size - 1
 }
 
-proof fn is_like_its_founder(founders: [Signature], stacks: Map<Signature, Size>, position: Int) {
-  require 0 <= position < stacks.size, is_well_placed(founders, stacks, position)
-  claim between(stacks.key_at(position), founders[stacks.value_at(position)]) <= max_similar
-  claim stacks.key_at(position).first() == founders[stacks.value_at(position)].first()
+proof fn is_like_its_founder(
+  founders: [Signature],
+  signatures: Map<Signature, Size>,
+  position: Int,
+) {
+  require 0 <= position < signatures.size, is_well_placed(founders, signatures, position)
+  claim between(signatures.key_at(position), founders[signatures.value_at(position)]) <= max_similar
+  claim signatures.key_at(position).first() == founders[signatures.value_at(position)].first()
 
-  spec signature = stacks.key_at(position)
-  spec founder = founders[stacks.value_at(position)]
+  spec signature = signatures.key_at(position)
+  spec founder = founders[signatures.value_at(position)]
   distance.same_stack_is_nearest(signature)
   if signature.first() != founder.first() { distance.other_faults_are_far(signature, founder) }
 }

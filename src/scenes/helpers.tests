@@ -77,7 +77,7 @@ test "helpers can be changed until a dump has been sorted, and never after" (att
 
       sorted = saved_catalog()
       expect sorted.members.size == dumps
-      expect sorted.stacks.all((stack, _) => stack == frames(helpers.kept))
+      expect sorted.signatures.all((stack, _) => stack == frames(helpers.kept))
       expect sorted.helpers.map(helper => "--helper {helper}").join(" ") == helpers.options
     }
   })

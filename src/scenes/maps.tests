@@ -125,7 +125,7 @@ test "calls with the same names land together, whatever their builds, bases and 
     write_file("new", release_dump(2, fault, deep.map(letter => 199 - u32(letter)), size: 0x200))
     expect run_command("symbols m").exit_code == 0
     expect heading(run_command("add old new")) == "2 dumps in 1 group, 1 new"
-    expect saved_catalog().stacks.size == 1
+    expect saved_catalog().signatures.size == 1
   })
 }
 
@@ -181,7 +181,7 @@ test "wherever an add is paused or killed, a map comes before all of its dumps o
 
     expect run_command("add monday/1 tuesday/5").exit_code == 0
     sorted = saved_catalog()
-    expect sorted.stacks.size == 1
+    expect sorted.signatures.size == 1
     expect sorted.founders[0][0].is_named == (sorted.symbols.maps.size == 1)
   })
 }

@@ -148,7 +148,7 @@ test "wherever an add is paused or killed, a replacement comes before all of its
     })
 
     expect run_command("add monday/1 tuesday/5").exit_code == 0
-    expect saved_catalog().stacks.size == 1
+    expect saved_catalog().signatures.size == 1
   })
 }
 

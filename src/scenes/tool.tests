@@ -98,7 +98,10 @@ pub fn saved_catalog() -> Catalog {
 
 pub fn saved_groups() -> Map<Text, Size> {
   sorted = saved_catalog()
-  Map.of(sorted.members.values(), member => (member.path, sorted.stacks.value_at(member.stack)))
+  Map.of(
+    sorted.members.values(),
+    member => (member.path, sorted.signatures.value_at(member.signature_position)),
+  )
 }
 
 // More file operations than any command here makes.
