@@ -6,7 +6,7 @@ import ./symbols
 type Letters = List<Letter> where it.size <= 5
 
 fn catalog_of(stacks: [List<Letter>]) -> Catalog {
-  var sorted = Catalog([Helper { module: module_name("mylog"), offset: 16 }])
+  var sorted = Catalog([Helper { module: module_name("mylog"), code: :offset(16) }])
   for id, stack in stacks { sorted.add([arrival("{id}", generated_frames(stack))]) }
   sorted
 }
@@ -31,7 +31,9 @@ test "a helper reads back, whatever its name is made of" (offset: u32?) {
   for byte in 0..256 {
     for size in [1, modules.name_size] {
       module = ModuleName.parse(List.filled(size, u8(byte))) else continue
-      helpers = [Helper { module, offset }]
+      helpers = [
+        Helper { module, code: if offset is some(at) { :offset(at) } else { :whole_module } },
+      ]
       expect decode(encode(Catalog(helpers))).helpers == helpers
     }
   }
@@ -60,7 +62,7 @@ const first_release: [u8] = embed "golden/first.catalog"
 
 test "a catalog from the first release still has its groups" {
   sorted = decode(first_release)
-  expect sorted.helpers == [Helper { module: module_name("mylog"), offset: none }]
+  expect sorted.helpers == [Helper { module: module_name("mylog") }]
   expect sorted.founders.size == 2 and sorted.first_new_group == 2
   expect not sorted.members.any((_, member) => member.is_replaced)
   expect sorted.members.values()

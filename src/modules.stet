@@ -28,6 +28,12 @@ pub ModuleName is Shown {
   fn text(self) -> Text { @padded[..@padded.find_or_end(0)].utf8_lossy() }
 }
 
+// Written as `app+0x1000`.
+pub fn ModuleName.offset_text(self, offset: u32) -> Text { "{self}+0x{Int(offset).hex(1)}" }
+
+// Written as `app:parse_header`.
+pub fn ModuleName.function_text(self, name: Str) -> Text { "{self}:{name}" }
+
 // A function, wherever its module was loaded. `number` is its offset, or if it's named, the number
 // that the catalog's Symbols have for its name. Holding the name itself would slow down every run.
 pub data Frame { module: ModuleName, is_named: Bool = false, number: u32 }
@@ -51,7 +57,7 @@ pub Build is Shown {
 pub data Location { build: Build, offset: u32 }
 
 pub Location is Shown {
-  fn text(self) -> Text { "{@build.module}+0x{Int(@offset).hex(1)}" }
+  fn text(self) -> Text { @build.module.offset_text(@offset) }
 }
 
 pub data Module { name: ModuleName, base: u32, size: u32 }

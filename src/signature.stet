@@ -13,29 +13,37 @@ pub const max_frames = 16
 
 pub type Signature = List<Frame> where it.size <= max_frames
 
-// Code that only reports an error, and so is on top of the stack in crashes of many causes. It's a
-// function that's given by its offset or by its name, or with neither, the whole module.
-pub data Helper { module: ModuleName, offset: u32? = none, name: Text? = none }
+// Code that only reports an error, and so is on top of the stack in crashes of many causes.
+pub data Helper { module: ModuleName, code: HelperCode = :whole_module }
+
+// All of a module, or the one function that's at an offset or has a name.
+pub type HelperCode = whole_module | offset(u32) | name(Text)
 
 // Written as `mylog`, `app+0x1a40` or `libc:memcpy`.
 pub Helper is Shown, FromText {
   misfit = "must be MODULE, MODULE+0xOFFSET or MODULE:FUNCTION"
 
   fn text(self) -> Text {
-    if @name is some(name) { return "{@module}:{name}" }
-    if @offset is some(offset) { "{@module}+0x{Int(offset).hex(1)}" } else { "{@module}" }
+    match @code {
+      :whole_module => "{@module}"
+      :offset(offset) => @module.offset_text(offset)
+      :name(name) => @module.function_text(name)
+    }
   }
 
   fn read(text: Str) -> Helper? {
     // A function's name may have a plus or a colon in it, but a module's can't.
     if text.cut(':') is (owner, some(function)) {
-      return Helper { module: try ModuleName.parse(owner), name: try symbols.parse_name(function) }
+      return Helper {
+        module: try ModuleName.parse(owner),
+        code: :name(try symbols.parse_name(function)),
+      }
     }
 
     (name, rest) = text.cut('+')
     module = try ModuleName.parse(name)
     written = rest else return Helper { module }
-    Helper { module, offset: try symbols.parse_number(written) }
+    Helper { module, code: :offset(try symbols.parse_number(written)) }
   }
 }
 
@@ -54,14 +62,15 @@ fn is_helper(frame: Frame, helpers: [Helper], known: Symbols) -> Bool {
 
 fn Helper.covers(self, frame: Frame, known: Symbols) -> Bool {
   if @module != frame.module { return false }
-  if @name is some(name) { return known.has_name(frame, name) }
-  @offset is none or (not frame.is_named and @offset == frame.number)
+  match @code {
+    :whole_module => true
+    :offset(offset) => not frame.is_named and frame.number == offset
+    :name(name) => known.has_name(frame, name)
+  }
 }
 
 // Returns true for a helper that's skipped without being asked for.
-pub fn Helper.is_built_in(self) -> Bool {
-  @offset is none and @name is none and system_helpers.has(@module)
-}
+pub fn Helper.is_built_in(self) -> Bool { @code is :whole_module and system_helpers.has(@module) }
 
 // Returns the helpers that match any of the dump's calls, in its signature or not.
 pub fn helpers_called(crash: Dump, helpers: [Helper], known: Symbols) -> List<Helper> {

@@ -82,12 +82,11 @@ pub fn Symbols.has_name(self, frame: Frame, name: Str) -> Bool {
   frame.is_named and @numbers.get(name) == frame.number
 }
 
-// Written as `app:parse_header` or `app+0x1000`.
 pub fn Symbols.describe(self, frame: Frame) -> Text {
   if frame.is_named {
-    "{frame.module}:{@numbers.key_at(frame.number)}"
+    frame.module.function_text(@numbers.key_at(frame.number))
   } else {
-    "{frame.module}+0x{Int(frame.number).hex(1)}"
+    frame.module.offset_text(frame.number)
   }
 }
 

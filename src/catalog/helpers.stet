@@ -9,16 +9,16 @@ pub type BadHelper = not_in_a_map(Helper) | offset_in_mapped_module(Helper)
 pub fn Catalog.offer_helpers(edit self, asked: [Helper]) fails BadHelper {
   claim if succeeds {
     every helper in asked {
-      helper.offset is none or not @symbols.has_module(helper.module)
+      helper.code is not :offset(_) or not @symbols.has_module(helper.module)
     }
   }
 
   for helper in asked {
-    if helper.name is some(name) and not @symbols.has_function(helper.module, name) {
+    if helper.code is :name(name) and not @symbols.has_function(helper.module, name) {
       fail :not_in_a_map(helper)
     }
 
-    if helper.offset is not none and @symbols.has_module(helper.module) {
+    if helper.code is :offset(_) and @symbols.has_module(helper.module) {
       fail :offset_in_mapped_module(helper)
     }
   }

@@ -27,7 +27,9 @@ spec fn may_take_map(sorted: Catalog, build: Build) -> Bool {
   } else {
     not sorted.unnamed.has(build)
       and (sorted.members.is_empty() or sorted.knows_builds)
-      and every helper in sorted.helpers { helper.module != build.module or helper.offset is none }
+      and every helper in sorted.helpers {
+        helper.module != build.module or helper.code is not :offset(_)
+      }
   }
 }
 
@@ -82,7 +84,7 @@ fn Catalog.check_new_map(self, build: Build) fails Unmappable {
 
   if not @members.is_empty() and not @knows_builds { fail :unknown_builds }
   if @unnamed.has(build) { fail :unnamed }
-  if @helpers.any(helper => helper.module == build.module and helper.offset is not none) {
+  if @helpers.any(helper => helper.module == build.module and helper.code is :offset(_)) {
     fail :offset_helper
   }
 }
@@ -100,7 +102,7 @@ pub fn Catalog.replace_maps(edit self, maps: [BuildMap]) fails BadReplacement {
 
   claim if succeeds {
     every helper in @helpers {
-      if helper.name is some(name) { @symbols.has_function(helper.module, name) }
+      if helper.code is :name(name) { @symbols.has_function(helper.module, name) }
     }
   }
 
@@ -120,7 +122,7 @@ pub fn Catalog.replace_maps(edit self, maps: [BuildMap]) fails BadReplacement {
 
   // This waits for all of the maps, since a helper may move from one build to another.
   for helper in @helpers {
-    if helper.name is some(name) and not corrected.has_function(helper.module, name) {
+    if helper.code is :name(name) and not corrected.has_function(helper.module, name) {
       fail :loses_helper(helper)
     }
   }

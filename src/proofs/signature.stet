@@ -69,8 +69,8 @@ pub proof fn ignores_later_maps(crash: Dump, helpers: [Helper], before: Symbols,
   }
 
   require every helper in helpers {
-    (if helper.name is some(name) { before.numbers.has(name) }) and every build, _ in after.maps {
-      before.maps.has(build) or helper.module != build.module or helper.offset is none
+    (if helper.code is :name(name) { before.numbers.has(name) }) and every build, _ in after.maps {
+      before.maps.has(build) or helper.module != build.module or helper.code is not :offset(_)
     }
   }
 
