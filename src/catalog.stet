@@ -9,7 +9,7 @@ import bytes { Bytes }
 import ./distance { between, max_similar }
 import ./dump { Fault }
 import ./index { Index }
-import ./modules { Build }
+import ./modules { Build, ModuleName }
 import ./signature { Helper, Signature }
 import ./symbols { BuildMap, Symbols }
 
@@ -41,13 +41,11 @@ pub type Catalog {
   pub readonly members: Map<Digest, Member> = Map(),
   pub readonly first_new_group: Size = 0,
   pub readonly symbols: Symbols = Symbols {},
-  pub readonly unnamed: Set<Build> = Set(),  // The builds that a dump was sorted without a map for.
 
-  // This is false if the first dumps were sorted by a release that didn't record their builds.
+  // The catalog's file holds each build's Standing in these three, since releases added them one at
+  // a time. Only catalog/builds.stet works with them, so ask `standing` in their place.
+  pub readonly unnamed: Set<Build> = Set(),
   pub readonly knows_builds: Bool = false,
-
-  // Whether a sorted dump has a call in each mapped build. That isn't known for a build that's left
-  // out, whose map was taken by a release that didn't record it, until an add reads every dump.
   pub readonly is_map_used: Map<Build, Bool> = Map(),
 }
   // Each member has one signature, and each signature has one group, which exists. A founder is in
@@ -143,7 +141,6 @@ pub fn Catalog.add(edit self, arrivals: [Arrival]) {
     any arrival in arrivals { arrival.signature == @signatures.key_at(position) }
   }
 
-  if @members.is_empty() { @knows_builds = true }
   @record_builds(arrivals)
   @follow_files(arrivals)
 

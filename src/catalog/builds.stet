@@ -2,6 +2,26 @@
 
 part of catalog
 
+// All that's known of how a build's dumps were sorted.
+pub type Standing =
+  | unseen          // It has no map, and no sorted dump needed one.
+  | unnamed         // A dump was sorted without a map for it.
+  | maybe_unnamed   // It has no map, and the first dumps came before builds were recorded.
+  | map_unused      // It has a map, and no sorted dump calls it.
+  | map_used        // It has a map, and a sorted dump calls it.
+  | map_maybe_used  // Its map came before uses were recorded, and no add has read every dump since.
+
+pub fn Catalog.standing(self, build: Build) -> Standing {
+  if @symbols.maps.has(build) {
+    if @members.is_empty() { return :map_unused }
+    is_used = @is_map_used.get(build) else return :map_maybe_used
+    return if is_used { :map_used } else { :map_unused }
+  }
+
+  if not @members.is_empty() and not @knows_builds { return :maybe_unnamed }
+  if @unnamed.has(build) { :unnamed } else { :unseen }
+}
+
 spec fn is_recorded(sorted: Catalog, build: Build) -> Bool {
   if sorted.symbols.maps.has(build) {
     sorted.is_map_used.get(build) == true
@@ -22,13 +42,22 @@ spec fn is_sure_of_unused(before: Catalog, after: Catalog, arrivals: [Arrival]) 
 }
 
 fn Catalog.record_builds(edit self, arrivals: [Arrival]) {
-  claim identical(self, Catalog { ..old self, unnamed: @unnamed, is_map_used: @is_map_used })
+  claim identical(self, Catalog {
+    ..old self,
+    unnamed: @unnamed,
+    knows_builds: @knows_builds,
+    is_map_used: @is_map_used,
+  })
+
   claim every arrival in arrivals {
     every build in arrival.builds { is_recorded(self, build) }
   }
 
   claim is_sure_of_unused(old self, self, arrivals)
 
+  if @members.is_empty() { @knows_builds = true }
+
+  // Once every dump has been read again, a map that none of them calls is known to be unused.
   if @symbols.maps.any((build, _) => not @is_map_used.has(build)) and @are_all_in(arrivals) {
     for build, _ in @symbols.maps {
       if not @is_map_used.has(build) { @is_map_used[build] = false }
@@ -54,9 +83,9 @@ pub fn Catalog.forgotten_maps(self, arrivals: [Arrival]) -> Map<Build, Text> {
   var forgotten = Map<Build, Text>(), seen = Set<Build>()
   for arrival in arrivals {
     for build in arrival.builds {
-      if @unnamed.has(build) or seen.has(build) { continue }
+      if seen.has(build) { continue }
       seen.add(build)
-      if not @symbols.maps.has(build) and @symbols.has_module(build.module) {
+      if @standing(build) is :unseen and @symbols.has_module(build.module) {
         forgotten[build] = arrival.path
       }
     }

@@ -25,3 +25,7 @@ pub fn Catalog.offer_helpers(edit self, asked: [Helper]) fails BadHelper {
 
   if @members.is_empty() and not asked.is_empty() { @helpers = asked }
 }
+
+fn Catalog.has_offset_helper(self, module: ModuleName) -> Bool {
+  @helpers.any(helper => helper.module == module and helper.code is :offset(_))
+}

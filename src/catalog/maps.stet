@@ -75,17 +75,14 @@ pub fn Catalog.add_map(edit self, map: BuildMap) fails Unmappable {
 fn Catalog.check_new_map(self, build: Build) fails Unmappable {
   claim succeeds == may_take_map(self, build)
 
-  if @symbols.maps.has(build) {
-    if @members.is_empty() or signature.skips_module(build.module, @helpers) { return }
-    is_used = @is_map_used.get(build) else fail :maybe_used
-    if is_used { fail :used }
-    return
-  }
-
-  if not @members.is_empty() and not @knows_builds { fail :unknown_builds }
-  if @unnamed.has(build) { fail :unnamed }
-  if @helpers.any(helper => helper.module == build.module and helper.code is :offset(_)) {
-    fail :offset_helper
+  match @standing(build) {
+    :unseen if @has_offset_helper(build.module) => fail :offset_helper
+    :unseen | :map_unused => {}
+    :unnamed => fail :unnamed
+    :maybe_unnamed => fail :unknown_builds
+    :map_used | :map_maybe_used if signature.skips_module(build.module, @helpers) => {}
+    :map_used => fail :used
+    :map_maybe_used => fail :maybe_used
   }
 }
 
