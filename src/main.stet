@@ -80,8 +80,7 @@ fn main() -> u8 {
     complain(match e {
       io.Error(error) => error.unquoted()
       Unusable(problem) => "{catalog_path.display()}: {problem.message}"
-      BadHelper(:not_in_a_map(helper)) => "none of the catalog's maps has {helper}"
-      BadHelper(:offset_in_mapped_module(helper)) => "{helper} is an offset in a module with a map"
+      BadHelper(problem) => helper_refusal(problem)
       BadReplacement(:unmappable(build, problem)) => map_refusal(build, problem)
       BadReplacement(:loses_helper(helper)) =>
         "none of the catalog's maps would have the helper {helper}"
@@ -97,6 +96,17 @@ fn main() -> u8 {
 }
 
 fn complain(message: Str) { Log.line("dumpsort: {system.unquoted_line(message)}") }
+
+fn helper_refusal(problem: BadHelper) -> Text {
+  match problem {
+    :not_in_a_map(helper) => "none of the catalog's maps has {helper}"
+    :offset_in_mapped_module(helper) => "{helper} is an offset in a module with a map"
+    :fixed(kept) => {
+      listed = if kept.is_empty() { "none" } else { kept.map(helper => "{helper}").join(", ") }
+      "a catalog keeps the helpers that it was started with: {listed}"
+    }
+  }
+}
 
 fn map_refusal(build: Build, problem: Unmappable) -> Text {
   "can't take a map for {build}: {problem.message}"
@@ -251,14 +261,10 @@ fn load_or_empty(catalog_path: Path) -> Catalog {
   load(catalog_path) catch io.Error { reason: :missing, .. } { Catalog([]) }
 }
 
-// Returns what to read the dumps with. Refuses helpers that the catalog doesn't have and won't
-// take.
+// Returns what to read the dumps with.
 fn helpers_and_symbols(asked: [Helper], take sorted: Catalog) -> (List<Helper>, Symbols) {
   sorted.offer_helpers(asked)
-  kept = sorted.helpers
-  if asked.is_empty() or Set.of(asked) == Set.of(kept) { return (kept, sorted.symbols) }
-  listed = if kept.is_empty() { "none" } else { kept.map(helper => "{helper}").join(", ") }
-  fail Refusal { message: "a catalog keeps the helpers that it was started with: {listed}" }
+  (sorted.helpers, sorted.symbols)
 }
 
 fn check_group(name: GroupName, sorted: Catalog) {
