@@ -11,7 +11,7 @@ import ./dump { Fault }
 import ./index { Index }
 import ./modules { Build, ModuleName }
 import ./signature { Helper, Signature }
-import ./symbols { BuildMap, Symbols }
+import ./symbols { BuildMap, MapChanges, Symbols }
 
 // The SHA-256 of a dump's file, which identifies the dump under any name.
 pub type Digest = [u8; 32]

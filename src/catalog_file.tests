@@ -82,5 +82,8 @@ test "a catalog from the first release refuses every map, even after more dumps"
   var sorted = decode(first_release)
   sorted.add([arrival("later")])
   sorted = decode(encode(sorted))
-  expect sorted.add_map(symbols.parse("module other 0x1\n")[0]) fails :unknown_builds
+  expect sorted.take_maps(
+    symbols.parse("module other 0x1\n"),
+    is_replacing: each(false, true),
+  ) fails :unmappable(_, :unknown_builds)
 }

@@ -4,7 +4,7 @@
 import cli
 import io
 import system
-import ./catalog { BadHelper, BadReplacement, Catalog, Unmappable }
+import ./catalog { BadHelper, BadMaps, Catalog }
 import ./catalog_file { Unusable }
 import ./dump
 import ./intake { Batch }
@@ -66,7 +66,7 @@ const exit_some_skipped: u8 = 1
 const exit_failed: u8 = 2
 
 // No other code changes a file, so none can save the catalog without taking turns with other runs.
-claim never uses files except [files.read, add_to_saved, add_maps_to_saved, write_samples]
+claim never uses files except [files.read, add_to_saved, save_maps, write_samples]
 
 data Refusal { message: Text }
 
@@ -81,9 +81,7 @@ fn main() -> u8 {
       io.Error(error) => error.unquoted()
       Unusable(problem) => "{catalog_path.display()}: {problem.message}"
       BadHelper(problem) => helper_refusal(problem)
-      BadReplacement(:unmappable(build, problem)) => map_refusal(build, problem)
-      BadReplacement(:loses_helper(helper)) =>
-        "none of the catalog's maps would have the helper {helper}"
+      BadMaps(problem) => map_refusal(problem)
       ForgottenMaps(forgotten) => {
         for build, path in forgotten.dumps { complain("{build} has no map, and {path} calls it") }
         "nothing was added: give the maps to `dumpsort symbols`, or use --unnamed"
@@ -108,8 +106,11 @@ fn helper_refusal(problem: BadHelper) -> Text {
   }
 }
 
-fn map_refusal(build: Build, problem: Unmappable) -> Text {
-  "can't take a map for {build}: {problem.message}"
+fn map_refusal(problem: BadMaps) -> Text {
+  match problem {
+    :unmappable(build, reason) => "can't take a map for {build}: {reason.message}"
+    :loses_helper(helper) => "none of the catalog's maps would have the helper {helper}"
+  }
 }
 
 fn run(command: Command, catalog_path: Path, is_catalog_named: Bool) -> u8 {
@@ -212,7 +213,7 @@ fn give_maps(files: [Path], options: SymbolsOptions, catalog_path: Path) {
   sorted = if files.is_empty() {
     load(catalog_path)
   } else {
-    add_maps_to_saved(maps, options, catalog_path)
+    save_maps(maps, options, catalog_path)
   }
 
   io.write_stdout(report.mapped_builds(sorted.symbols))
@@ -231,24 +232,15 @@ fn read_maps(path: Path) -> List<BuildMap> {
 }
 
 // If one map is refused, none is saved.
-fn add_maps_to_saved(maps: [BuildMap], options: SymbolsOptions, catalog_path: Path) -> Catalog {
+fn save_maps(maps: [BuildMap], options: SymbolsOptions, catalog_path: Path) -> Catalog {
   claim never uses files except [io.update]
   claim io.update.calls.size <= 1
 
   var sorted = Catalog([])
   io.update(catalog_path, saved => {
-    if options.replace {
-      sorted = catalog_file.decode(saved else fail io.error(catalog_path, :missing))
-      sorted.replace_maps(maps)
-    } else {
-      sorted = if saved is some(file) { catalog_file.decode(file) } else { Catalog([]) }
-      for map in maps {
-        sorted.add_map(map) catch problem {
-          fail Refusal { message: map_refusal(map.build, problem) }
-        }
-      }
-    }
-
+    if saved is none and options.replace { fail io.error(catalog_path, :missing) }
+    sorted = if saved is some(file) { catalog_file.decode(file) } else { Catalog([]) }
+    sorted.take_maps(maps, is_replacing: options.replace)
     catalog_file.encode(sorted)
   })
 

@@ -77,7 +77,7 @@ test "a misspelled helper is refused" {
 
 fn symbols_of(file: Str) -> Symbols {
   var known = Symbols {}
-  for map in symbols.parse(file) { known.put(map) }
+  for map in symbols.parse(file) { known.put(map.build, map.functions) }
   known
 }
 

@@ -15,6 +15,9 @@ pub type Functions = Map<u32, Text>
 
 pub data BuildMap { build: Build, functions: Functions }
 
+// The functions that each of these builds is to have.
+pub type MapChanges = Map<Build, read Functions>
+
 // The maps that a catalog has been given. Names are numbered from 0 as they're first seen, so a
 // name has the same number in every build.
 pub data Symbols {
@@ -33,19 +36,23 @@ pub spec fn keeps_map(before: Symbols, after: Symbols, build: Build) -> Bool {
   identical(after.maps.get(build), before.maps.get(build))
 }
 
-// Gives the build this map, in place of any that it has. A name that's then in no map keeps its
-// number, so that no other name's number changes.
-pub fn Symbols.put(edit self, map: BuildMap) {
+// Gives each build its map, in place of any that it has.
+pub fn Symbols.put_all(edit self, changes: MapChanges) {
+  for build, functions in changes { @put(build, functions) }
+}
+
+// A name that's then in no map keeps its number, so that no other name's number changes.
+pub fn Symbols.put(edit self, build: Build, functions: Functions) {
   claim extends(old self, self)
-  claim @maps.has(map.build)
-  claim every build: Build { build == map.build or keeps_map(old self, self, build) }
+  claim @maps.has(build)
+  claim every other: Build { other == build or keeps_map(old self, self, other) }
 
   var numbered = Map<u32, u32>()
-  for offset, name in map.functions {
+  for offset, name in functions {
     numbered[offset] = @numbers.get_or_insert(name, u32(@numbers.size))
   }
 
-  @maps[map.build] = numbered
+  @maps[build] = numbered
 }
 
 // Returns true if the build has a map with exactly these functions.
@@ -64,8 +71,20 @@ pub fn Symbols.has_module(self, module: ModuleName) -> Bool {
 }
 
 pub fn Symbols.has_function(self, module: ModuleName, name: Str) -> Bool {
+  @has_function_outside(MapChanges(), module, name)
+}
+
+// Returns true if the function is in a map that these changes leave alone.
+pub fn Symbols.has_function_outside(
+  self,
+  changes: MapChanges,
+  module: ModuleName,
+  name: Str,
+) -> Bool {
   wanted = @numbers.get(name) else return false
-  @maps.any((build, map) => build.module == module and map.any((_, number) => number == wanted))
+  @maps.any((build, map) => {
+    build.module == module and not changes.has(build) and map.any((_, number) => number == wanted)
+  })
 }
 
 pub fn Symbols.frame_at(self, location: Location) -> Frame {

@@ -71,6 +71,13 @@ fn Catalog.record_builds(edit self, arrivals: [Arrival]) {
   }
 }
 
+// No dump has been sorted with a build's first map.
+fn Catalog.record_first_maps(edit self, changes: MapChanges) {
+  for build, _ in changes {
+    if not @symbols.maps.has(build) { @is_map_used[build] = false }
+  }
+}
+
 // Returns true if each of the catalog's dumps has arrived again.
 fn Catalog.are_all_in(self, arrivals: [Arrival]) -> Bool {
   arrived = Set.of(arrivals.map(arrival => arrival.digest))

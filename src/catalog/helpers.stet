@@ -39,6 +39,36 @@ pub fn Catalog.offer_helpers(edit self, asked: [Helper]) fails BadHelper {
   }
 }
 
+// Refuses changes that would leave a named helper in none of the maps.
+fn Catalog.check_helpers_stay_mapped(self, changes: MapChanges) fails BadMaps {
+  given = @helpers_named_in(changes)
+  for helper in @helpers {
+    :name(name) = helper.code else continue
+    if not given.has(helper) and not @symbols.has_function_outside(changes, helper.module, name) {
+      fail :loses_helper(helper)
+    }
+  }
+}
+
+// Returns each function in the changes that has a helper's name. This goes through them just once,
+// since comparing each helper with every name is slow.
+fn Catalog.helpers_named_in(self, changes: MapChanges) -> Set<Helper> {
+  var names = Set<Str>(), found = Set<Helper>()
+  for helper in @helpers {
+    if helper.code is :name(name) { names.add(name) }
+  }
+
+  for build, functions in changes {
+    for _, name in functions {
+      if names.has(name) {
+        found.add(Helper { module: build.module, code: :name(name) })
+      }
+    }
+  }
+
+  found
+}
+
 fn Catalog.has_offset_helper(self, module: ModuleName) -> Bool {
   @helpers.any(helper => helper.module == module and helper.code is :offset(_))
 }

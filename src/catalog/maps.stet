@@ -54,85 +54,85 @@ spec fn keeps_uses(before: Catalog, after: Catalog) -> Bool {
   }
 }
 
-pub fn Catalog.add_map(edit self, map: BuildMap) fails Unmappable {
-  claim identical(self, Catalog { ..old self, symbols: @symbols, is_map_used: @is_map_used })
-  claim keeps_uses(old self, self)
-  claim if succeeds { @symbols.maps.has(map.build) }
-  claim every build, _ in (old @symbols).maps { symbols.keeps_map(old @symbols, @symbols, build) }
+pub type BadMaps = unmappable(Build, Unmappable) | loses_helper(Helper)
 
-  if @symbols.maps.has(map.build) {
-    if @symbols.has_map(map) { return }
-    fail :other_functions
-  }
-
-  @check_new_map(map.build)
-  @symbols.put(map)
-  @is_map_used[map.build] = false
-}
-
-// Refuses to give the build a new map if its dumps were sorted with other names, or with none. The
-// same crash could then land in a second group.
-fn Catalog.check_new_map(self, build: Build) fails Unmappable {
-  claim succeeds == may_take_map(self, build)
-
-  match @standing(build) {
-    :unseen if @has_offset_helper(build.module) => fail :offset_helper
-    :unseen | :map_unused => {}
-    :unnamed => fail :unnamed
-    :maybe_unnamed => fail :unknown_builds
-    :map_used | :map_maybe_used if signature.skips_module(build.module, @helpers) => {}
-    :map_used => fail :used
-    :map_maybe_used => fail :maybe_used
-  }
-}
-
-pub type BadReplacement = unmappable(Build, Unmappable) | loses_helper(Helper)
-
-// Gives each build its map, in place of any that it has.
-pub fn Catalog.replace_maps(edit self, maps: [BuildMap]) fails BadReplacement {
+// Gives each build its map, or refuses them all. Only a replacement may change a map that's there.
+pub fn Catalog.take_maps(edit self, maps: [BuildMap], is_replacing: Bool) fails BadMaps {
   claim if fails { identical(self, old self) }
   claim identical(self, Catalog { ..old self, symbols: @symbols, is_map_used: @is_map_used })
   claim keeps_uses(old self, self)
+  claim if succeeds {
+    every map in maps { @symbols.maps.has(map.build) }
+  }
+
   claim every build: Build {
     maps.any(map => map.build == build) or symbols.keeps_map(old @symbols, @symbols, build)
   }
 
-  claim if succeeds {
+  claim if not is_replacing {
+    every build, _ in (old @symbols).maps { symbols.keeps_map(old @symbols, @symbols, build) }
+  }
+
+  claim if succeeds and is_replacing {
     every helper in @helpers {
       if helper.code is :name(name) { @symbols.has_function(helper.module, name) }
     }
   }
 
-  var corrected = copy @symbols, given = Set<Build>(), changed = List<Build>()
+  changes = @changes_in(maps, is_replacing)
+
+  // This waits for all of the maps, since a helper may move from one build to another. A lost
+  // helper is named before a map that's fixed.
+  if is_replacing {
+    @check_helpers_stay_mapped(changes)
+    for build, _ in changes { @check_may_take_map(build) }
+  }
+
+  @record_first_maps(changes)
+  @symbols.put_all(changes)
+}
+
+// Returns the maps that differ from what their builds have. Unless they're replacements, each is
+// judged in its turn, so that the first to be refused is named.
+fn Catalog.changes_in(self, maps: [BuildMap], is_replacing: Bool) -> MapChanges fails BadMaps {
+  from maps
+
+  var given = MapChanges(), changes = MapChanges()
   for map in maps {
-    invariant symbols.extends(@symbols, corrected)
-    invariant every build: Build {
-      changed.has(build) or symbols.keeps_map(@symbols, corrected, build)
+    if given.get(map.build) is some(earlier) {
+      if earlier == map.functions { continue }
+      fail :unmappable(map.build, if is_replacing { :given_twice } else { :other_functions })
     }
 
-    is_first = given.add(map.build)
-    if corrected.has_map(map) { continue }
-    if not is_first { fail :unmappable(map.build, :given_twice) }
-    corrected.put(map)
-    changed.push(map.build)
-  }
-
-  // This waits for all of the maps, since a helper may move from one build to another.
-  for helper in @helpers {
-    if helper.code is :name(name) and not corrected.has_function(helper.module, name) {
-      fail :loses_helper(helper)
+    given[map.build] = map.functions
+    if @symbols.has_map(map) { continue }
+    if not is_replacing {
+      if @symbols.maps.has(map.build) { fail :unmappable(map.build, :other_functions) }
+      @check_may_take_map(map.build)
     }
+
+    changes[map.build] = map.functions
   }
 
-  for at, build in changed {
-    invariant every done in changed[..at] { may_take_map(self, done) }
+  changes
+}
 
-    @check_new_map(build) catch problem { fail :unmappable(build, problem) }
+fn Catalog.check_may_take_map(self, build: Build) fails BadMaps {
+  claim succeeds == may_take_map(self, build)
+
+  if @obstacle_to_map(build) is some(problem) { fail :unmappable(build, problem) }
+}
+
+// A build's names can't change if its dumps were sorted with others, or with none. The same crash
+// could then land in a second group.
+fn Catalog.obstacle_to_map(self, build: Build) -> Unmappable? {
+  match @standing(build) {
+    :unseen if @has_offset_helper(build.module) => :offset_helper
+    :unseen | :map_unused => none
+    :unnamed => :unnamed
+    :maybe_unnamed => :unknown_builds
+    :map_used | :map_maybe_used if signature.skips_module(build.module, @helpers) => none
+    :map_used => :used
+    :map_maybe_used => :maybe_used
   }
-
-  for build in changed {
-    if not @symbols.maps.has(build) { @is_map_used[build] = false }
-  }
-
-  @symbols = corrected
 }
