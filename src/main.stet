@@ -151,7 +151,6 @@ fn name_skipped(batch: Batch) {
 // While the dumps were being read, another run gave the catalog other helpers or maps.
 data Outdated {}
 
-// Other runs wait their turn, and the file is replaced whole or not at all.
 fn add_to_saved(batch: Batch, options: AddOptions, catalog_path: Path) -> Catalog {
   claim never uses files except [io.update]
   claim io.update.calls.size <= 1
@@ -166,10 +165,7 @@ fn add_to_saved(batch: Batch, options: AddOptions, catalog_path: Path) -> Catalo
     if into.members.is_empty() and not arrivals.is_empty() { warn_of_idle_helpers(batch) called }
   }
 
-  var sorted = Catalog(batch.helpers)
-  io.update(catalog_path, saved => {
-    sorted = if saved is some(file) { catalog_file.decode(file) } else { Catalog(batch.helpers) }
-
+  update_catalog(catalog_path, if_missing: Catalog(batch.helpers), (edit sorted) => {
     // This offers what was asked for, and not the batch's helpers, which may be ones that the
     // catalog has since given up.
     sorted.offer_helpers(options.helpers)
@@ -179,10 +175,7 @@ fn add_to_saved(batch: Batch, options: AddOptions, catalog_path: Path) -> Catalo
     // This comes before the save, which may land even if it reports an error or the run is killed.
     if sorted.members.is_empty() and not batch.arrivals.is_empty() { warn_of_idle_helpers(batch) }
     sorted.add(batch.arrivals)
-    catalog_file.encode(sorted)
   })
-
-  sorted
 }
 
 fn check_maps(batch: Batch, sorted: Catalog) {
@@ -236,11 +229,26 @@ fn save_maps(maps: [BuildMap], options: SymbolsOptions, catalog_path: Path) -> C
   claim never uses files except [io.update]
   claim io.update.calls.size <= 1
 
+  if_missing = if options.replace { none } else { Catalog([]) }
+  update_catalog(catalog_path, if_missing, (edit sorted) => sorted.take_maps(maps, options.replace))
+}
+
+// Changes the saved catalog, and returns it. If there's none, this starts from `if_missing`, and
+// fails without that. Other runs wait their turn, and the file is replaced whole or not at all.
+fn update_catalog<E>(
+  catalog_path: Path,
+  if_missing: Catalog?,
+  change: readonly fn(edit Catalog) fails E,
+) -> Catalog {
   var sorted = Catalog([])
   io.update(catalog_path, saved => {
-    if saved is none and options.replace { fail io.error(catalog_path, :missing) }
-    sorted = if saved is some(file) { catalog_file.decode(file) } else { Catalog([]) }
-    sorted.take_maps(maps, is_replacing: options.replace)
+    sorted = if saved is some(file) {
+      catalog_file.decode(file)
+    } else {
+      if_missing else fail io.error(catalog_path, :missing)
+    }
+
+    change(edit sorted)
     catalog_file.encode(sorted)
   })
 
