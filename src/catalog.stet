@@ -17,13 +17,14 @@ import ./symbols { BuildMap, MapChanges, Symbols }
 pub type Digest = [u8; 32]
 
 // A dump that has been read, and is waiting to be sorted. `builds` has those whose maps, or lack of
-// one, its signature relies on.
+// one, its signature relies on. `helpers_called` has those that were watched for, and match a call.
 pub data Arrival {
   digest: Digest,
   path: Text,
   fault: Fault,
   signature: Signature,
   builds: List<Build> = [],
+  helpers_called: List<Helper> = [],
 }
 
 // `signature_position` is where the dump's signature is in the catalog's `signatures`. A dump is

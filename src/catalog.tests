@@ -1,5 +1,5 @@
 import ./distance
-import ./fixtures { Letter, arrival, frames, generated_frames }
+import ./fixtures { Letter, arrival, frames, generated_frames, module_name }
 
 // Adds a new dump for each stack, and returns their groups.
 fn Catalog.add_stacks(edit self, stacks: [Str]) -> List<Int> {
@@ -60,6 +60,14 @@ test "a group is new until more dumps are added" {
   expect catalog.first_new_group == 2
   _ = catalog.add_stacks(["a"])
   expect catalog.first_new_group == 3
+}
+
+test "only the first dumps are searched for helpers" {
+  helpers = [Helper { module: module_name("mylog") }]
+  var catalog = Catalog(helpers)
+  expect catalog.helpers_to_watch() == helpers
+  _ = catalog.add_stacks(["a"])
+  expect catalog.helpers_to_watch().is_empty()
 }
 
 type Letters = List<Letter> where it.size <= 5

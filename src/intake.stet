@@ -16,25 +16,22 @@ const max_unchecked_size = 1 << 20
 
 pub data Skipped { path: Path, reason: Text }
 
-// Every file that was found is in one of the two lists, apart from the program's own. The
-// signatures were taken with `helpers` and `symbols`.
-pub data Batch {
-  helpers: List<Helper>,
-  symbols: Symbols,
-  arrivals: List<Arrival> = [],
-  skipped: List<Skipped> = [],
-  helpers_called: Set<Helper> = Set(),  // Those that match a call in one of the arrivals.
-}
+// What dumps are read with. Their signatures are taken with `helpers` and `symbols`, and their
+// calls are searched for the helpers in `watched`.
+pub data Reading { helpers: List<Helper>, symbols: Symbols, watched: List<Helper> }
+
+// Every file that was found is in one of the two lists, apart from the program's own.
+pub data Batch { reading: read Reading, arrivals: List<Arrival> = [], skipped: List<Skipped> = [] }
 
 // `below` is its path from the place that the command line named.
 data Found { below: Text, path: Path }
 
-type Outcome = arrived(Arrival, helpers_called: List<Helper>) | skipped(Skipped)
+type Outcome = arrived(Arrival) | skipped(Skipped)
 
 // Reads each file, and all that's below each folder. A file that can't be read doesn't stop the
 // rest.
-pub fn read_batch(places: [Path], helpers: [Helper], known: Symbols, catalog_path: Path) -> Batch {
-  var batch = Batch { helpers, symbols: known }, files = List<Path>()
+pub fn read_batch(places: [Path], reading: Reading, catalog_path: Path) -> Batch {
+  var batch = Batch { reading }, files = List<Path>()
   for place in places {
     found = find_files(place, edit batch.skipped) catch e {
       batch.skipped.push(Skipped { path: place, reason: "{e.reason}" })
@@ -44,12 +41,9 @@ pub fn read_batch(places: [Path], helpers: [Helper], known: Symbols, catalog_pat
     for file in found { files.push(file.path) }
   }
 
-  for outcome in cores.map(files, file => read_outcome(file, helpers, known)) {
+  for outcome in cores.map(files, file => read_outcome(file, reading)) {
     match outcome {
-      :arrived(arrival, called) => {
-        batch.arrivals.push(arrival)
-        batch.helpers_called.extend(called)
-      }
+      :arrived(arrival) => batch.arrivals.push(arrival)
       :skipped(skipped) => batch.skipped.push(skipped)
     }
   }
@@ -120,7 +114,7 @@ fn look_up(folder: io.Folder, name: Str) -> io.Stat {
   folder.stat(name) else fail folder.error(name, :missing)
 }
 
-fn read_outcome(path: Path, helpers: [Helper], known: Symbols) -> Outcome {
+fn read_outcome(path: Path, reading: Reading) -> Outcome {
   (crash, digest) = read_dump(path) catch e {
     reason = match e {
       io.Error(error) => "{error.reason}"
@@ -130,15 +124,14 @@ fn read_outcome(path: Path, helpers: [Helper], known: Symbols) -> Outcome {
     return :skipped(Skipped { path, reason })
   }
 
-  arrival = Arrival {
+  :arrived(Arrival {
     digest,
     path: path.display(),
     fault: crash.fault,
-    signature: signature.of(crash, helpers, known),
-    builds: signature.builds_relied_on(crash, helpers, known),
-  }
-
-  :arrived(arrival, signature.helpers_called(crash, helpers, known))
+    signature: signature.of(crash, reading.helpers, reading.symbols),
+    builds: signature.builds_relied_on(crash, reading.helpers, reading.symbols),
+    helpers_called: signature.helpers_called(crash, reading.watched, reading.symbols),
+  })
 }
 
 pub fn read_dump(path: Path) -> (Dump, Digest) {

@@ -7,12 +7,12 @@ import system
 import ./catalog { BadHelper, BadMaps, Catalog }
 import ./catalog_file { Unusable }
 import ./dump
-import ./intake { Batch }
+import ./intake { Batch, Reading }
 import ./modules { Build }
 import ./report { GroupName }
 import ./samples
 import ./signature { Helper }
-import ./symbols { BuildMap, Symbols }
+import ./symbols { BuildMap }
 import ./wren
 
 // Groups crash dumps by their likely cause.
@@ -131,15 +131,29 @@ fn add(places: [Path], options: AddOptions, catalog_path: Path) -> u8 {
   // However the run ends, the catalog never gains part of a batch unless the rest has been named.
   claim before add_to_saved(saved, _, _) { name_skipped(saved) called }
 
+  var reading = plan_reading(options.helpers, catalog_path)
   loop {
-    (helpers, known) = helpers_and_symbols(options.helpers, load_or_empty(catalog_path))
-    batch = intake.read_batch(places, helpers, known, catalog_path)
+    batch = intake.read_batch(places, reading, catalog_path)
     name_skipped(batch)
-    sorted = add_to_saved(batch, options, catalog_path) catch Outdated { continue }
+    sorted = add_to_saved(batch, options, catalog_path) catch Outdated(why) {
+      match why {
+        :other_helpers_or_maps => reading = plan_reading(options.helpers, catalog_path)
+        :emptied => reading.watched = reading.helpers
+      }
+
+      continue
+    }
 
     io.write_stdout(report.ranking(sorted, options.top))
     return if batch.skipped.is_empty() { exit_ok } else { exit_some_skipped }
   }
+}
+
+fn plan_reading(asked: [Helper], catalog_path: Path) -> Reading {
+  var sorted = load_or_empty(catalog_path)
+  sorted.offer_helpers(asked)
+  watched = sorted.helpers_to_watch()
+  Reading { helpers: sorted.helpers, symbols: sorted.symbols, watched }
 }
 
 fn name_skipped(batch: Batch) {
@@ -148,34 +162,49 @@ fn name_skipped(batch: Batch) {
   }
 }
 
-// While the dumps were being read, another run gave the catalog other helpers or maps.
-data Outdated {}
-
 fn add_to_saved(batch: Batch, options: AddOptions, catalog_path: Path) -> Catalog {
   claim never uses files except [io.update]
   claim io.update.calls.size <= 1
 
   // A batch goes only into a catalog that has the helpers and the maps that it was read with.
   claim before Catalog.add(into, arrivals) {
-    into.helpers == batch.helpers and into.symbols == batch.symbols and arrivals == batch.arrivals
+    into.helpers == batch.reading.helpers
+      and into.symbols == batch.reading.symbols
+      and arrivals == batch.arrivals
   }
 
   // No catalog gains its first dumps until its helpers have been checked against them.
   claim before Catalog.add(into, arrivals) {
-    if into.members.is_empty() and not arrivals.is_empty() { warn_of_idle_helpers(batch) called }
+    if into.members.is_empty() and not arrivals.is_empty() {
+      batch.reading.watched == into.helpers and warn_of_idle_helpers(batch, into) called
+    }
   }
 
-  update_catalog(catalog_path, if_missing: Catalog(batch.helpers), (edit sorted) => {
-    // This offers what was asked for, and not the batch's helpers, which may be ones that the
-    // catalog has since given up.
-    sorted.offer_helpers(options.helpers)
-    if sorted.helpers != batch.helpers or sorted.symbols != batch.symbols { fail Outdated {} }
-    if not options.unnamed { check_maps(batch, sorted) }
+  update_catalog(catalog_path, if_missing: Catalog(batch.reading.helpers), (edit sorted) => {
+    admit(batch, options, edit sorted)
 
     // This comes before the save, which may land even if it reports an error or the run is killed.
-    if sorted.members.is_empty() and not batch.arrivals.is_empty() { warn_of_idle_helpers(batch) }
+    warn_of_idle_helpers(batch, sorted)
     sorted.add(batch.arrivals)
   })
+}
+
+// While the dumps were being read, another run gave the catalog other helpers or maps. Or it lost
+// its dumps, as when it's deleted, so that these are its first after all.
+type Outdated = other_helpers_or_maps | emptied
+
+// Readies the catalog for the batch, unless the batch is refused or has to be read again.
+fn admit(batch: Batch, options: AddOptions, edit sorted: Catalog) {
+  // This offers what was asked for, and not the batch's helpers, which may be ones that the catalog
+  // has since given up.
+  sorted.offer_helpers(options.helpers)
+  reading = batch.reading
+  if sorted.helpers != reading.helpers or sorted.symbols != reading.symbols {
+    fail Outdated.other_helpers_or_maps
+  }
+
+  if not options.unnamed { check_maps(batch, sorted) }
+  if sorted.members.is_empty() and reading.watched != sorted.helpers { fail Outdated.emptied }
 }
 
 fn check_maps(batch: Batch, sorted: Catalog) {
@@ -183,11 +212,9 @@ fn check_maps(batch: Batch, sorted: Catalog) {
   if not forgotten.is_empty() { fail ForgottenMaps { dumps: forgotten } }
 }
 
-// A catalog's first dumps fix its helpers, and one that matches none of their calls may be
-// mistyped.
-fn warn_of_idle_helpers(batch: Batch) {
-  for helper in Set.of(batch.helpers) {
-    if batch.helpers_called.has(helper) or helper.is_built_in() { continue }
+// A helper that matches no call in a catalog's first dumps may be mistyped.
+fn warn_of_idle_helpers(batch: Batch, sorted: Catalog) {
+  for helper in sorted.idle_helpers(batch.arrivals) {
     complain(
       "warning: the helper {helper} matches no call in these dumps, and changing it takes a new "
         + "catalog"
@@ -259,12 +286,6 @@ fn load(catalog_path: Path) -> Catalog { catalog_file.decode(io.read(catalog_pat
 
 fn load_or_empty(catalog_path: Path) -> Catalog {
   load(catalog_path) catch io.Error { reason: :missing, .. } { Catalog([]) }
-}
-
-// Returns what to read the dumps with.
-fn helpers_and_symbols(asked: [Helper], take sorted: Catalog) -> (List<Helper>, Symbols) {
-  sorted.offer_helpers(asked)
-  (sorted.helpers, sorted.symbols)
 }
 
 fn check_group(name: GroupName, sorted: Catalog) {

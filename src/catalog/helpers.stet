@@ -39,6 +39,29 @@ pub fn Catalog.offer_helpers(edit self, asked: [Helper]) fails BadHelper {
   }
 }
 
+// Returns the helpers to look for in the calls of the next dumps. That's slow, and only a catalog's
+// first dumps need it.
+pub fn Catalog.helpers_to_watch(self) -> List<Helper> {
+  if @members.is_empty() { @helpers } else { [] }
+}
+
+// Returns the helpers that these dumps would fix for good, though they match none of their calls.
+pub fn Catalog.idle_helpers(self, arrivals: [Arrival]) -> Set<Helper> {
+  claim every helper: Helper {
+    result.has(helper)
+      == (@members.is_empty()
+        and not arrivals.is_empty()
+        and @helpers.has(helper)
+        and not helper.is_built_in()
+        and every arrival in arrivals { not arrival.helpers_called.has(helper) })
+  }
+
+  if arrivals.is_empty() { return Set() }
+  var called = Set<Helper>()
+  for arrival in arrivals { called.extend(arrival.helpers_called) }
+  Set.of(@helpers_to_watch().filter(helper => not called.has(helper) and not helper.is_built_in()))
+}
+
 // Refuses changes that would leave a named helper in none of the maps.
 fn Catalog.check_helpers_stay_mapped(self, changes: MapChanges) fails BadMaps {
   given = @helpers_named_in(changes)

@@ -240,9 +240,9 @@ test "whatever fails, a mistyped helper is never fixed without a word" with scen
 
 test "an add whose catalog is deleted under it warns if its dumps start the next one"
     with scenarios {
-  options = each("", "--helper mylgo")
+  options = each("", "--helper mylgo --helper app+0x61")
   with_tool(() => {
-    expect run_command("add tuesday/4 --helper mylgo").exit_code == 0
+    expect run_command("add tuesday/4 --helper mylgo --helper app+0x61").exit_code == 0
     result = run_interrupted("add monday/1 {options}", _ => remove_files("dumpsort.catalog"))
 
     // The catalog may have been deleted after the save, or just before it.
