@@ -61,12 +61,13 @@ fn is_helper(frame: Frame, helpers: [Helper], known: Symbols) -> Bool {
 }
 
 fn Helper.covers(self, frame: Frame, known: Symbols) -> Bool {
-  if @module != frame.module { return false }
-  match @code {
-    :whole_module => true
-    :offset(offset) => not frame.is_named and frame.number == offset
-    :name(name) => known.has_name(frame, name)
+  // This runs for each helper on each call, and the offset is the quickest thing to rule out.
+  if @code is :offset(offset) {
+    return frame.number == offset and not frame.is_named and frame.module == @module
   }
+
+  if frame.module != @module { return false }
+  if @code is :name(name) { known.has_name(frame, name) } else { true }
 }
 
 // Returns true for a helper that's skipped without being asked for.
