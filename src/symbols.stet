@@ -36,8 +36,21 @@ pub spec fn keeps_map(before: Symbols, after: Symbols, build: Build) -> Bool {
   identical(after.maps.get(build), before.maps.get(build))
 }
 
+// The build's map has a function with this name.
+pub spec fn lists(known: Symbols, build: Build, name: Text) -> Bool {
+  known.numbers.get(name) is some(wanted)
+    and known.maps.get(build) is some(map)
+    and any _, number in map { number == wanted }
+}
+
 // Gives each build its map, in place of any that it has.
 pub fn Symbols.put_all(edit self, changes: MapChanges) {
+  claim extends(old self, self)
+  claim every build: Build { changes.has(build) or keeps_map(old self, self, build) }
+  claim every build, functions in changes {
+    @maps.has(build) and every _, name in functions { lists(self, build, name) }
+  }
+
   for build, functions in changes { @put(build, functions) }
 }
 
@@ -45,10 +58,15 @@ pub fn Symbols.put_all(edit self, changes: MapChanges) {
 pub fn Symbols.put(edit self, build: Build, functions: Functions) {
   claim extends(old self, self)
   claim @maps.has(build)
+  claim every _, name in functions { lists(self, build, name) }
   claim every other: Build { other == build or keeps_map(old self, self, other) }
 
   var numbered = Map<u32, u32>()
   for offset, name in functions {
+    invariant every done, its_name in functions {
+      _rest.has(done) or (numbered.has(done) and numbered.get(done) == @numbers.get(its_name))
+    }
+
     numbered[offset] = @numbers.get_or_insert(name, u32(@numbers.size))
   }
 

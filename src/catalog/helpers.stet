@@ -62,8 +62,22 @@ pub fn Catalog.idle_helpers(self, arrivals: [Arrival]) -> Set<Helper> {
   Set.of(@helpers_to_watch().filter(helper => not called.has(helper) and not helper.is_built_in()))
 }
 
+spec fn is_named_in(changes: MapChanges, helper: Helper) -> Bool {
+  helper.code is :name(name) and any build, functions in changes {
+    build.module == helper.module and any _, given in functions { given == name }
+  }
+}
+
 // Refuses changes that would leave a named helper in none of the maps.
 fn Catalog.check_helpers_stay_mapped(self, changes: MapChanges) fails BadMaps {
+  claim if succeeds {
+    every helper in @helpers {
+      if helper.code is :name(name) {
+        is_named_in(changes, helper) or @symbols.has_function_outside(changes, helper.module, name)
+      }
+    }
+  }
+
   given = @helpers_named_in(changes)
   for helper in @helpers {
     :name(name) = helper.code else continue
@@ -76,6 +90,8 @@ fn Catalog.check_helpers_stay_mapped(self, changes: MapChanges) fails BadMaps {
 // Returns each function in the changes that has a helper's name. This goes through them just once,
 // since comparing each helper with every name is slow.
 fn Catalog.helpers_named_in(self, changes: MapChanges) -> Set<Helper> {
+  claim every helper in result { is_named_in(changes, helper) }
+
   var names = Set<Str>(), found = Set<Helper>()
   for helper in @helpers {
     if helper.code is :name(name) { names.add(name) }

@@ -85,9 +85,14 @@ pub fn Catalog.take_maps(edit self, maps: [BuildMap], is_replacing: Bool) fails 
   // helper is named before a map that's fixed.
   if is_replacing {
     @check_helpers_stay_mapped(changes)
-    for build, _ in changes { @check_may_take_map(build) }
+    for build, _ in changes {
+      invariant every done, _ in changes { _rest.has(done) or may_take_map(self, done) }
+
+      @check_may_take_map(build)
+    }
   }
 
+  prove every build, _ in changes { may_take_map(self, build) }
   @record_first_maps(changes)
   @symbols.put_all(changes)
 }
@@ -96,9 +101,22 @@ pub fn Catalog.take_maps(edit self, maps: [BuildMap], is_replacing: Bool) fails 
 // judged in its turn, so that the first to be refused is named.
 fn Catalog.changes_in(self, maps: [BuildMap], is_replacing: Bool) -> MapChanges fails BadMaps {
   from maps
+  claim if succeeds {
+    every map in maps { result.has(map.build) or @symbols.maps.has(map.build) }
+  }
+
+  claim if succeeds {
+    every build, _ in result {
+      maps.any(map => map.build == build)
+        and (is_replacing or (not @symbols.maps.has(build) and may_take_map(self, build)))
+    }
+  }
 
   var given = MapChanges(), changes = MapChanges()
-  for map in maps {
+  for at, map in maps {
+    invariant every done in maps[..at] { given.has(done.build) }
+    invariant every build, _ in given { changes.has(build) or @symbols.maps.has(build) }
+
     if given.get(map.build) is some(earlier) {
       if earlier == map.functions { continue }
       fail :unmappable(map.build, if is_replacing { :given_twice } else { :other_functions })
