@@ -56,18 +56,25 @@ fn Catalog.record_builds(edit self, arrivals: [Arrival]) {
   claim is_sure_of_unused(old self, self, arrivals)
 
   if @members.is_empty() { @knows_builds = true }
-
-  // Once every dump has been read again, a map that none of them calls is known to be unused.
-  if @symbols.maps.any((build, _) => not @is_map_used.has(build)) and @are_all_in(arrivals) {
-    for build, _ in @symbols.maps {
-      if not @is_map_used.has(build) { @is_map_used[build] = false }
-    }
-  }
-
+  @settle_doubtful_maps(arrivals)
   for arrival in arrivals {
     for build in arrival.builds {
       if @symbols.maps.has(build) { @is_map_used[build] = true } else { @unnamed.add(build) }
     }
+  }
+}
+
+// Once every dump has been read again, a map that may be in use is only so if one of them calls it.
+fn Catalog.settle_doubtful_maps(edit self, arrivals: [Arrival]) {
+  claim identical(self, Catalog { ..old self, is_map_used: @is_map_used })
+  claim is_sure_of_unused(old self, self, arrivals)
+
+  if @symbols.maps.all((build, _) => @is_map_used.has(build)) or not @are_all_in(arrivals) {
+    return
+  }
+
+  for build, _ in @symbols.maps {
+    if not @is_map_used.has(build) { @is_map_used[build] = false }
   }
 }
 
@@ -80,6 +87,12 @@ fn Catalog.record_first_maps(edit self, changes: MapChanges) {
 
 // Returns true if each of the catalog's dumps has arrived again.
 fn Catalog.are_all_in(self, arrivals: [Arrival]) -> Bool {
+  claim if result {
+    every digest, _ in @members {
+      any arrival in arrivals { arrival.digest == digest }
+    }
+  }
+
   arrived = Set.of(arrivals.map(arrival => arrival.digest))
   @members.all((digest, _) => arrived.has(digest))
 }

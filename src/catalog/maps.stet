@@ -93,6 +93,7 @@ pub fn Catalog.take_maps(edit self, maps: [BuildMap], is_replacing: Bool) fails 
   }
 
   prove every build, _ in changes { may_take_map(self, build) }
+
   @record_first_maps(changes)
   @symbols.put_all(changes)
 }
