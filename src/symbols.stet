@@ -89,10 +89,12 @@ pub fn Symbols.has_module(self, module: ModuleName) -> Bool {
 }
 
 pub fn Symbols.has_function(self, module: ModuleName, name: Str) -> Bool {
-  @has_function_outside(MapChanges(), module, name)
+  wanted = @numbers.get(name) else return false
+  @maps.any((build, map) => build.module == module and map.any((_, number) => number == wanted))
 }
 
-// Returns true if the function is in a map that these changes leave alone.
+// Returns true if the function is in a map that these changes leave alone. A claim checks its use
+// against `has_function`, so the two share no code.
 pub fn Symbols.has_function_outside(
   self,
   changes: MapChanges,
