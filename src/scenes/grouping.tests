@@ -76,7 +76,7 @@ test "an overrun stack lands with the calls that weren't overrun, wherever its m
   })
 }
 
-// The next three tests show limits that README.md gives. A dump can't say what it has lost.
+// The remaining tests show limits that README.md gives.
 test "an overwritten link can part one crash by depth, as a new group" with scenarios {
   with_tool(() => {
     write_file("shallow", overrun(dump_of("hfm"), 1, [0x4141_4141]))
@@ -110,5 +110,25 @@ test "a call that doesn't move with its module can part one crash by load addres
 
     expect heading(run_command("add 0")) == "1 dump in 1 group, 1 new"
     expect heading(run_command("add 1")) == "2 dumps in 2 groups, 1 new"
+  })
+}
+
+test "an overflow goes under the function where it happened, unless that's running further out"
+    with scenarios {
+  with_tool(() => {
+    write_file("once", dump_of("fssssm", fault: :stack_overflow))
+    write_file("twice", dump_of("fssssfm", fault: :stack_overflow))
+    expect signature_line("once") == "signature: app+0x66 < app+0x73 < app+0x6d"
+    expect signature_line("twice") == "signature: app+0x73 < app+0x66 < app+0x6d"
+  })
+}
+
+test "a runaway cycle has a group for each function at which it's entered" with scenarios {
+  with_tool(() => {
+    for cycle in ["cba", "acb", "bac"] {
+      write_file("d/{cycle}", dump_of(cycle.repeat(5) + "m", fault: :stack_overflow))
+    }
+
+    expect heading(run_command("add d")) == "3 dumps in 3 groups, 3 new"
   })
 }
